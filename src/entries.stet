@@ -1,0 +1,111 @@
+// Where elements are in a chapter, and the structural joins between sorted lists of them.
+
+// One element's place. `start` is the offset of its first byte and `end` is just past its last.
+// `depth` is the number of elements around it.
+pub data Entry { start: Size, end: Size, depth: Size }
+
+// Entries in document order. No two start at the same place, so none appears twice.
+pub type Entries { pub readonly items: List<Entry> = [] }
+  claim is_in_document_order(@items)
+
+pub spec fn is_in_document_order(items: [Entry]) -> Bool {
+  every i in 1..items.size { items[i - 1].start < items[i].start }
+}
+
+pub spec fn is_ancestor(outer: Entry, inner: Entry) -> Bool {
+  outer.start < inner.start and inner.end <= outer.end
+}
+
+pub spec fn is_parent(outer: Entry, inner: Entry) -> Bool {
+  is_ancestor(outer, inner) and outer.depth + 1 == inner.depth
+}
+
+pub fn Entries.new(take items: List<Entry> = []) -> Entries {
+  require every i in 1..items.size { items[i - 1].start < items[i].start }
+  claim result.items == old items
+
+  Entries { items }
+}
+
+// Returns the entries that have an ancestor in `outer`, in one pass over both lists.
+//
+// Of the outer entries that start before a candidate, only the one that reaches furthest matters.
+// Each candidate is decided once, so it comes out once however many ancestors it has.
+pub fn Entries.descendants_of(self, outer: Entries) -> Entries {
+  claim result.items == @items.filter(inner => outer.items.any(it => is_ancestor(it, inner)))
+
+  proof later_entries_start_later(outer.items)
+  proof later_entries_start_later(@items)
+  var found = List<Entry>(), passed = 0, furthest_end = -1
+  for at, inner in @items {
+    invariant found == @items[..at].filter(done => outer.items.any(it => is_ancestor(it, done)))
+    invariant is_in_document_order(found)
+    invariant at == @items.size or every done in found { done.start < @items[at].start }
+    invariant passed == 0 or at == @items.size or outer.items[passed - 1].start < @items[at].start
+    invariant is_furthest_end(furthest_end, outer.items[..passed])
+
+    while passed < outer.items.size and outer.items[passed].start < inner.start {
+      invariant passed == 0 or outer.items[passed - 1].start < inner.start
+      invariant is_furthest_end(furthest_end, outer.items[..passed])
+
+      furthest_end = max(furthest_end, outer.items[passed].end)
+      passed += 1
+    }
+
+    prove (inner.end <= furthest_end) == outer.items.any(it => is_ancestor(it, inner))
+    if inner.end <= furthest_end { found.push(inner) }
+  }
+
+  Entries { items: found }
+}
+
+// Returns the entries that have a parent in `outer`. This is the same pass as `descendants_of`, but
+// it keeps the furthest end for each depth.
+pub fn Entries.children_of(self, outer: Entries) -> Entries {
+  claim result.items == @items.filter(inner => outer.items.any(it => is_parent(it, inner)))
+
+  proof later_entries_start_later(outer.items)
+  proof later_entries_start_later(@items)
+  var found = List<Entry>(), passed = 0, furthest_ends = Map<Int, Size>()
+  for at, inner in @items {
+    invariant found == @items[..at].filter(done => outer.items.any(it => is_parent(it, done)))
+    invariant is_in_document_order(found)
+    invariant at == @items.size or every done in found { done.start < @items[at].start }
+    invariant passed == 0 or at == @items.size or outer.items[passed - 1].start < @items[at].start
+    invariant are_furthest_ends(furthest_ends, outer.items[..passed])
+
+    while passed < outer.items.size and outer.items[passed].start < inner.start {
+      invariant passed == 0 or outer.items[passed - 1].start < inner.start
+      invariant are_furthest_ends(furthest_ends, outer.items[..passed])
+
+      next = outer.items[passed]
+      edit furthest_end = furthest_ends.get_or_insert(next.depth, next.end)
+      furthest_end = max(furthest_end, next.end)
+      passed += 1
+    }
+
+    has_parent = furthest_ends.get(inner.depth - 1) is some(end) and inner.end <= end
+    prove has_parent == outer.items.any(it => is_parent(it, inner))
+    if has_parent { found.push(inner) }
+  }
+
+  Entries { items: found }
+}
+
+spec fn is_furthest_end(end: Int, items: [Entry]) -> Bool {
+  (every it in items { it.end <= end }) and (end == -1 or any it in items { it.end == end })
+}
+
+spec fn are_furthest_ends(ends: Map<Int, Size>, items: [Entry]) -> Bool {
+  (every it in items { ends.get(it.depth) is some(end) and it.end <= end })
+    and every depth, end in ends {
+      any it in items { it.depth == depth and it.end == end }
+    }
+}
+
+pub proof fn later_entries_start_later(items: [Entry]) {
+  require is_in_document_order(items)
+  claim every later in 0..items.size {
+    every earlier in 0..later { items[earlier].start < items[later].start }
+  }
+}
