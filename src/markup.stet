@@ -1,0 +1,150 @@
+// Reads a chapter's markup, which is a subset of XML, and lists where each element is.
+import scan
+import ./entries { Entries, Entry }
+
+// Each element name's entries.
+pub type Index = Map<Text, Entries>
+
+// An element whose closing tag hasn't come yet. `position` is its place in its name's list.
+data OpenElement { name: Str, position: Size }
+
+type Parser {
+  scanner: scan.Scanner,
+  lists: Map<Text, List<Entry>> = Map(),
+  open: List<OpenElement> = [],
+}
+
+// Markup that is passed over, along with any tags in it.
+table Ignored | opener: Str | closer: Str {
+  comment     | "<!--"      | "-->"
+  instruction | "<?"        | "?>"
+  literal     | "<![CDATA[" | "]]>"
+}
+
+const whitespace = ascii_set(" \t\r\n")
+
+// Returns the index of a chapter. It doesn't recurse, so elements may nest to any depth.
+pub fn index(text: Str) -> Index fails scan.ParseError {
+  var parser = Parser { scanner: scan.new(text) }
+  _ = parser.scanner.eat("\u{feff}")
+  parser.read_chapter()
+
+  var by_name = Index()
+  for name, items in take parser.lists { by_name[name] = Entries(items) }
+  by_name
+}
+
+// Consumes the name of an element or an attribute. Queries spell names in the same way.
+pub fn read_name(edit scanner: scan.Scanner) -> Str fails scan.ParseError {
+  if not (scanner.peek() is some(first) and can_start_name(first)) {
+    fail scanner.error("expected a name")
+  }
+
+  scanner.eat_chars_while(c => can_start_name(c) or c is '0'..='9' | '-' | '.' | ':')
+}
+
+fn can_start_name(c: Char) -> Bool {
+  c is 'a'..='z' | 'A'..='Z' | '_' or (Int(c) > 127 and not c.is_space())
+}
+
+// A chapter is exactly one element, so input that was cut short can't pass for a whole chapter.
+fn Parser.read_chapter(edit self) {
+  @skip_margin()
+  @read_opening_tag()
+  while @open.last() is some(innermost) {
+    _ = @scanner.eat_until('<')
+    if @scanner.is_at_end() { fail @never_closed(innermost) }
+    if @scanner.rest.starts_with("</") {
+      @read_closing_tag(innermost)
+    } else if not @skip_ignored() {
+      @read_opening_tag()
+    }
+  }
+
+  @skip_margin()
+  if not @scanner.is_at_end() {
+    fail @scanner.error("there is more after the outermost element")
+  }
+}
+
+// Passes over what may come before and after the outermost element.
+fn Parser.skip_margin(edit self) {
+  loop {
+    @scanner.skip_while(whitespace)
+    if @scanner.rest.starts_with(Ignored.literal.opener) or not @skip_ignored() { return }
+  }
+}
+
+// Returns false if nothing that's ignored comes next.
+fn Parser.skip_ignored(edit self) -> Bool {
+  start = @scanner.offset()
+  for kind in Ignored.all {
+    if not @scanner.eat(kind.opener) { continue }
+    _ = @scanner.eat_until_text(kind.closer)
+    if not @scanner.eat(kind.closer) {
+      fail @scanner.error_at(start, "{kind.opener} has no {kind.closer}")
+    }
+
+    return true
+  }
+
+  false
+}
+
+fn Parser.read_opening_tag(edit self) {
+  start = @scanner.offset()
+  if not @scanner.eat("<") { fail @scanner.error("expected an element") }
+  name = read_name(edit @scanner)
+  is_empty = @read_rest_of_tag()
+
+  // An entry is added when its element opens, which keeps each list in document order. Its closing
+  // tag moves `end` later.
+  edit list = @lists.get_or_insert(name, [])
+  list.push(Entry { start, end: @scanner.offset(), depth: @open.size })
+  if not is_empty { @open.push(OpenElement { name, position: list.size - 1 }) }
+}
+
+// Passes over a tag's attributes and its end. Returns true if it ends with `/>`.
+fn Parser.read_rest_of_tag(edit self) -> Bool {
+  loop {
+    has_space = not @scanner.eat_while(whitespace).is_empty()
+    if @scanner.eat(">") { return false }
+    if @scanner.eat("/>") { return true }
+    if not has_space { fail @scanner.error("expected > or />") }
+    _ = read_name(edit @scanner)
+    @scanner.expect_token("=")
+    @scanner.skip_while(whitespace)
+    @skip_quoted_value()
+  }
+}
+
+fn Parser.skip_quoted_value(edit self) {
+  start = @scanner.offset()
+  quote = if @scanner.rest.starts_with("'") { "'" } else { "\"" }
+  if not @scanner.eat(quote) { fail @scanner.error("expected a value in quotes") }
+  value = @scanner.eat_until_text(quote)
+
+  // As in XML, a value can't hold a <, so a missing quote can't hide the elements after it.
+  if value.has('<') or not @scanner.eat(quote) {
+    fail @scanner.error_at(start, "this quote isn't closed before the next < or the end")
+  }
+}
+
+fn Parser.read_closing_tag(edit self, innermost: OpenElement) {
+  start = @scanner.offset()
+  @scanner.expect_token("</")
+  name = read_name(edit @scanner)
+  @scanner.expect_token(">")
+  if name != innermost.name {
+    fail @scanner.error_at(start, "expected </{innermost.name}>, but found </{name}>")
+  }
+
+  edit list = @lists.get(name) else panic("an open element has an entry")
+  list[innermost.position].end = @scanner.offset()
+  _ = @open.pop()
+}
+
+fn Parser.never_closed(self, element: OpenElement) -> scan.ParseError {
+  list = @lists.get(element.name) else panic("an open element has an entry")
+  @scanner.error_at(list[element.position].start, "<{element.name}> is never closed")
+}

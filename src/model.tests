@@ -1,0 +1,60 @@
+// A slow and obvious model of a chapter, for tests. It's a tree with links to parents, and it calls
+// nothing of the program's.
+
+// With so few names, elements of one name often nest.
+pub type Tag = a | b | c
+
+// One step in writing a chapter.
+pub type Stroke = open(Tag) | empty(Tag) | close | text | comment
+
+pub data Element { tag: Tag, start: Size, end: Size, depth: Size, parent: Size? }
+
+// `elements` are in the order that they were opened.
+pub data Chapter { markup: Text = "", elements: List<Element> = [] }
+
+// Writes the strokes inside one outermost element, and closes whatever they leave open.
+pub fn write_chapter(root: Tag, strokes: [Stroke]) -> Chapter {
+  var chapter = Chapter {}, open = List<Size>()
+  chapter.begin(root, edit open)
+  chapter.markup.add(">")
+  for stroke in strokes {
+    match stroke {
+      :open(tag) => {
+        chapter.begin(tag, edit open)
+        chapter.markup.add(" id='/>'>")
+      }
+      :empty(tag) => {
+        chapter.begin(tag, edit open)
+        chapter.finish("/>", edit open)
+      }
+      :close => if open.size > 1 { chapter.close(edit open) }
+      :text => chapter.markup.add("é > a\n")
+      :comment => chapter.markup.add("<!-- <a> -->")
+    }
+  }
+
+  while not open.is_empty() { chapter.close(edit open) }
+  chapter
+}
+
+fn Chapter.begin(edit self, tag: Tag, edit open: List<Size>) {
+  @elements.push(Element {
+    tag,
+    start: @markup.size,
+    end: 0,
+    depth: open.size,
+    parent: open.last(),
+  })
+
+  open.push(@elements.size - 1)
+  @markup.add("<{tag.name}")
+}
+
+fn Chapter.close(edit self, edit open: List<Size>) {
+  @finish("</{@elements[open[open.size - 1]].tag.name}>", edit open)
+}
+
+fn Chapter.finish(edit self, ending: Str, edit open: List<Size>) {
+  @markup.add(ending)
+  @elements[open.pop() else panic("an element is open")].end = @markup.size
+}
