@@ -27,6 +27,12 @@ pub fn Entries.new(take items: List<Entry> = []) -> Entries {
   Entries { items }
 }
 
+pub fn Entries.outermost(self) -> Entries {
+  claim result.items == @items.filter(it => it.depth == 0)
+
+  Entries(@items.filter(it => it.depth == 0))
+}
+
 // Returns the entries that have an ancestor in `outer`, in one pass over both lists.
 //
 // Of the outer entries that start before a candidate, only the one that reaches furthest matters.

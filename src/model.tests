@@ -58,3 +58,33 @@ fn Chapter.finish(edit self, ending: Str, edit open: List<Size>) {
   @markup.add(ending)
   @elements[open.pop() else panic("an element is open")].end = @markup.size
 }
+
+// One step of a path: `/tag` if `is_child`, and otherwise `//tag`.
+pub data Hop { is_child: Bool, tag: Tag }
+
+// Longer paths would seldom match anything.
+pub type Route = List<Hop> where 1 <= it.size <= 4
+
+pub fn write_route(route: Route) -> Text {
+  route.map(hop => if hop.is_child { "/{hop.tag.name}" } else { "//{hop.tag.name}" }).join("")
+}
+
+// Finds the matches by following links to parents, with no use of spans or depths.
+pub fn Chapter.find(self, route: Route) -> List<Element> {
+  @elements.filter(element => @is_at_end_of(route, element))
+}
+
+fn Chapter.is_at_end_of(self, hops: [Hop], element: Element) -> Bool {
+  hop = hops[hops.size - 1]
+  if hop.tag != element.tag { return false }
+  if hops.size == 1 { return not hop.is_child or element.parent is none }
+
+  var above = element.parent
+  while above is some(position) {
+    if @is_at_end_of(hops[..hops.size - 1], @elements[position]) { return true }
+    if hop.is_child { return false }
+    above = @elements[position].parent
+  }
+
+  false
+}
