@@ -1,4 +1,5 @@
 // Where elements are in a chapter, and the structural joins between sorted lists of them.
+import bytes { Bytes }
 
 // One element's place. `start` is the offset of its first byte and `end` is just past its last.
 // `depth` is the number of elements around it.
@@ -7,6 +8,8 @@ pub data Entry { start: Size, end: Size, depth: Size }
 // Entries in document order. No two start at the same place, so none appears twice.
 pub type Entries { pub readonly items: List<Entry> = [] }
   claim is_in_document_order(@items)
+
+pub Entries is Bytes { is_saved = true }
 
 pub spec fn is_in_document_order(items: [Entry]) -> Bool {
   every i in 1..items.size { items[i - 1].start < items[i].start }
