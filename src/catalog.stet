@@ -1,0 +1,72 @@
+// The catalog says which generation is each chapter's current one.
+import bytes { Bytes }
+import crc
+import ./index_file { Block }
+
+// Names are printed as a column of a line, so they can't hold tabs or line breaks.
+pub type ChapterName = Text
+  where not it.is_empty() and it.bytes.all(byte => byte >= ' ' and byte != 0x7f),
+    "can't be empty or have control characters"
+
+// One load of one chapter. `directory` is where to start reading its index file.
+pub data Generation { number: Int, element_count: Size, directory: Block }
+
+pub type Catalog {
+  pub readonly last_number: Int = 0,
+  pub readonly chapters: Map<ChapterName, Generation> = Map(),
+}
+  // So the next number is never one that a chapter still has.
+  claim every _, generation in @chapters { generation.number <= @last_number }
+
+Catalog is Bytes { is_saved = true }
+
+const signature = "chapter catalog 1\n"
+
+pub fn Catalog.new() -> Catalog { Catalog {} }
+
+// Gives a chapter a new generation, in place of any that it had, and returns that.
+pub fn Catalog.put(
+  edit self,
+  name: ChapterName,
+  element_count: Size,
+  directory: Block,
+) -> Generation {
+  claim result == Generation { number: old @last_number + 1, element_count, directory }
+  claim @last_number == result.number and not (old self).uses_number(result.number)
+  claim @chapters.get(name) == result and @differs_only_in(name, old self)
+
+  @last_number += 1
+  generation = Generation { number: @last_number, element_count, directory }
+  @chapters[name] = generation
+  generation
+}
+
+// Returns the chapters in the order of their names.
+pub fn Catalog.in_order(self) -> List<(ChapterName, Generation)> {
+  @chapters.map((name, generation) => (name, generation)).sorted_by(chapter => chapter.0[..])
+}
+
+pub spec fn Catalog.uses_number(self, number: Int) -> Bool {
+  any _, generation in @chapters { generation.number == number }
+}
+
+pub spec fn Catalog.differs_only_in(self, name: ChapterName, before: Catalog) -> Bool {
+  every other: ChapterName {
+    other == name or @chapters.get(other) == before.chapters.get(other)
+  }
+}
+
+// The file has the signature, a checksum of the rest, and then the catalog.
+pub fn Catalog.encode(self) -> List<u8> {
+  body = bytes.encode(self)
+  concat([signature, crc.crc32c(0, body).le_bytes(), body])
+}
+
+// Returns none if the file is damaged, or isn't a catalog.
+pub fn decode(contents: [u8]) -> Catalog? {
+  rest = try contents.strip_prefix(signature)
+  checksum = try rest.le32(0)
+  body = rest[4..]
+  if crc.crc32c(0, body) != checksum { return none }
+  bytes.try_decode<Catalog>(body)
+}
