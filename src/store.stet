@@ -1,0 +1,92 @@
+// A book's folder. It has `catalog`, and a file such as `12.index` for each generation.
+//
+// An index file never changes once the catalog names it, and nothing reads it before then. So the
+// one step that changes what anyone sees is the atomic replacement of the catalog.
+//
+// A writer locks the folder for itself, and readers share the lock.
+import io
+import ./catalog { Catalog, ChapterName, Generation }
+import ./index_file
+import ./markup { Index }
+
+pub type Problem = no_book(Text) | damaged(Text)
+
+Problem is Shown {
+  fn text(self) -> LogLine {
+    match self {
+      :no_book(folder) => "nothing has been loaded into {folder}"
+      :damaged(file) => "{file} is damaged or missing"
+    }
+  }
+}
+
+// Makes `index` the chapter's new generation, which is durable when this returns.
+pub fn load(folder: Path, name: ChapterName, index: Index) -> Generation {
+  file = index_file.encode(index)
+  element_count = index.map((_, list) => list.items.size).sum()
+
+  io.make_folders(folder)
+  _lock = lock_to_write(folder)
+  var book = read_catalog(folder) else Catalog()
+  generation = book.put(name, element_count, file.directory)
+  write_index(folder, generation.number, file.contents)
+  commit(folder, book)
+  generation
+}
+
+pub fn list(folder: Path) -> List<(ChapterName, Generation)> {
+  _lock = lock_to_read(folder)
+  read_existing_catalog(folder).in_order()
+}
+
+fn lock_to_read(folder: Path) -> io.Lock {
+  io.lock("{folder}/", shared: true) catch io.Error { reason: :missing, .. } {
+    fail no_book(folder)
+  }
+}
+
+fn lock_to_write(folder: Path) -> io.Lock {
+  lock = io.lock("{folder}/") catch io.Error { reason: :missing, .. } { fail no_book(folder) }
+
+  // The last writer may have been killed after it replaced the catalog, but before it synced the
+  // folder. Nothing may be built on that catalog while a power cut could still undo it.
+  io.sync(folder)
+  lock
+}
+
+fn read_existing_catalog(folder: Path) -> Catalog { read_catalog(folder) else fail no_book(folder) }
+
+// Returns none if no load has ever finished here.
+fn read_catalog(folder: Path) -> Catalog? {
+  path = catalog_path(folder)
+  contents = io.read(path) catch io.Error { reason: :missing, .. } {
+    // A first load that was killed leaves only generation 1. A later one shows that there was a
+    // catalog, and to start afresh would overwrite what's left of the book.
+    if index_numbers(folder).any(number => number > 1) { fail damaged(path) }
+    return none
+  }
+
+  catalog.decode(contents) else fail damaged(path)
+}
+
+fn write_index(folder: Path, number: Int, contents: [u8]) {
+  io.save(index_path(folder, number), contents)
+}
+
+fn commit(folder: Path, book: Catalog) { io.save(catalog_path(folder), book.encode()) }
+
+fn catalog_path(folder: Path) -> Path { "{folder}/catalog" }
+
+fn index_path(folder: Path, number: Int) -> Path { "{folder}/{number}.index" }
+
+// Returns the numbers of the index files in the folder, whether or not the catalog names them.
+fn index_numbers(folder: Path) -> List<Int> {
+  io.list_names(folder).filter_map(name => {
+    number = try (try name.strip_suffix(".index")).to_int()
+    if number >= 1 and name == "{number}.index" { number } else { none }
+  })
+}
+
+fn no_book(folder: Path) -> Problem { :no_book(folder.display()) }
+
+fn damaged(file: Path) -> Problem { :damaged(file.display()) }
