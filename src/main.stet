@@ -4,14 +4,22 @@ import io
 import system
 import ./catalog { ChapterName, Generation }
 import ./markup
+import ./query
 import ./store
 
 // Keeps an index of a book's chapters in the folder BOOK, and finds elements by their paths.
 type Command =
   | load(book: cli.File, chapter: ChapterName, file: cli.FileOrDash)  // load or replace a chapter
   | list(book: cli.File)  // print each chapter's name, generation and number of elements
+  | query(book: cli.File, path: Text, QueryOptions)  // find a path such as section//table/note
+
+data QueryOptions {
+  chapter: ChapterName?,  // look only in this chapter
+  count: Bool,            // print only the number of matches
+}
 
 Command is cli.Cli
+QueryOptions is cli.Cli { chapter as "--chapter NAME" }
 
 // The request was wrong, and nothing has changed.
 data Refused { message: Text }
@@ -35,6 +43,26 @@ fn read_markup(file: cli.FileOrDash) -> markup.Index {
   }
 }
 
+fn find(book: Path, path: Str, options: QueryOptions) {
+  steps = query.parse(path) catch e {
+    fail Refused { message: "column {e.column} of the path: {e.message}" }
+  }
+
+  found = store.find(book, steps, options.chapter)
+  if options.count {
+    io.write_stdout("{found.sum(((_, matches)) => matches.items.size)}\n")
+    return
+  }
+
+  io.with_stdout(
+    add => for (chapter, matches) in found {
+      for entry in matches.items {
+        add("{chapter}\t{entry.start}\t{entry.end}\t{entry.depth}\n")
+      }
+    }
+  )
+}
+
 fn list(book: Path) {
   chapters = store.list(book)
   io.with_stdout(add => for (name, generation) in chapters { add(summary(name, generation)) })
@@ -48,6 +76,7 @@ fn run(command: Command) {
   match command {
     :load(book, chapter, file) => load(book.path(), chapter, file)
     :list(book) => list(book.path())
+    :query(book, path, options) => find(book.path(), path, options)
   }
 }
 
@@ -66,6 +95,6 @@ fn main() -> u8 {
 }
 
 table exit_code(problem: store.Problem) -> u8 {
-  :no_book(_) => refused_code
-  :damaged(_) => storage_code
+  :no_book(_) or :no_chapter(_) => refused_code
+  :damaged(_)                   => storage_code
 }

@@ -7,6 +7,9 @@ import server/scenarios {
 const first_draft = "<s><s><t><n/></t></s><n/></s>"
 const second_draft = "<s><t><n/><n/></t></s>"
 
+// Between them, these commands show the catalog and every list of every chapter.
+const state: List<Text> = ["list book", "query book s", "query book t", "query book n"]
+
 fn with_tool(scene: fn()) {
   scenarios.run(
     main,
@@ -32,6 +35,10 @@ fn output(command: Str, input: [u8] = []) -> Text {
   ran.stdout
 }
 
+fn remove_file(path: Str) {
+  scenarios.main_host().edit_disk(disk => { _ = disk.files.swap_remove(path) })
+}
+
 fn failure(exit_code: u8, message: Str) -> CommandResult {
   CommandResult { exit_code, stderr: "chapters: {message}\n" }
 }
@@ -40,6 +47,34 @@ test "loading again makes a new generation, and leaves other chapters alone" wit
   with_book(() => {
     expect output("load book a -", input: second_draft) == "a\t3\t4\n"
     expect output("list book") == "a\t3\t4\nb\t2\t5\n"
+    expect output("query book s//s") == "b\t3\t21\t1\n"
+  })
+}
+
+test "a query prints each match once, in order, without the chapter's text" with scenarios {
+  with_book(() => {
+    write_file("first", "")
+    expect output("query book s//n") == "a\t9\t13\t3\na\t21\t25\t1\nb\t9\t13\t3\nb\t21\t25\t1\n"
+    expect output("query book s//t/n --chapter b") == "b\t9\t13\t3\n"
+    expect output("query book s//n --count") == "4\n"
+    expect output("query book n/s") == "" and output("query book n/s --count") == "0\n"
+    expect run_command("query book s/") == failure(1, "column 3 of the path: expected a name")
+    expect run_command("query book s --chapter c") == failure(1, "there is no chapter c")
+  })
+}
+
+test "a damaged or lost index is reported, and a new load mends it" with scenarios {
+  with_book(() => {
+    if each(false, true) {
+      remove_file("book/2.index")
+    } else {
+      write_file("book/2.index", "x".repeat(each(0, 999)))
+    }
+
+    expect run_command("query book s") == failure(3, `"book/2.index" is damaged or missing`)
+    expect output("query book s --chapter a --count") == "2\n"
+    _ = output("load book b second")
+    expect output("query book s --count") == "3\n"
   })
 }
 
@@ -73,14 +108,10 @@ test "a mistyped folder isn't taken for an empty book" with scenarios {
 
 test "a damaged or lost catalog is reported, and never replaced" (is_lost: Bool) with scenarios {
   with_book(() => {
-    if is_lost {
-      scenarios.main_host().edit_disk(disk => { _ = disk.files.swap_remove("book/catalog") })
-    } else {
-      write_file("book/catalog", "")
-    }
+    if is_lost { remove_file("book/catalog") } else { write_file("book/catalog", "") }
 
     before = read_file_bytes("book/1.index")
-    for command in ["list book", "load book c second"] {
+    for command in ["list book", "query book s", "load book c second"] {
       expect run_command(command) == failure(3, `"book/catalog" is damaged or missing`)
     }
 
@@ -89,5 +120,10 @@ test "a damaged or lost catalog is reported, and never replaced" (is_lost: Bool)
 }
 
 test "whatever fails, the first load happens wholly or not at all" with scenarios {
-  with_tool(() => check_all_or_nothing("load book a first", reads: ["list book"]))
+  with_tool(() => check_all_or_nothing("load book a first", reads: state))
+}
+
+test "whatever fails, a reload leaves the whole old generation or the whole new one"
+    with scenarios {
+  with_book(() => check_all_or_nothing("load book a second", reads: state))
 }

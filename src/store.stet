@@ -6,15 +6,18 @@
 // A writer locks the folder for itself, and readers share the lock.
 import io
 import ./catalog { Catalog, ChapterName, Generation }
+import ./entries { Entries }
 import ./index_file
 import ./markup { Index }
+import ./query { Query }
 
-pub type Problem = no_book(Text) | damaged(Text)
+pub type Problem = no_book(Text) | no_chapter(Text) | damaged(Text)
 
 Problem is Shown {
   fn text(self) -> LogLine {
     match self {
       :no_book(folder) => "nothing has been loaded into {folder}"
+      :no_chapter(name) => "there is no chapter {name}"
       :damaged(file) => "{file} is damaged or missing"
     }
   }
@@ -37,6 +40,24 @@ pub fn load(folder: Path, name: ChapterName, index: Index) -> Generation {
 pub fn list(folder: Path) -> List<(ChapterName, Generation)> {
   _lock = lock_to_read(folder)
   read_existing_catalog(folder).in_order()
+}
+
+// Answers a query in one chapter, or else in all of them, as they stand at one moment. It returns
+// the whole answer at once, so a slow reader of the output doesn't hold up writers, and damage
+// never leaves part of an answer printed.
+pub fn find(folder: Path, path: Query, only: ChapterName?) -> List<(ChapterName, Entries)> {
+  _lock = lock_to_read(folder)
+  book = read_existing_catalog(folder)
+  chapters: List<(ChapterName, Generation)> = if only is some(name) {
+    [(name, book.chapters.get(name) else fail Problem.no_chapter(name))]
+  } else {
+    book.in_order()
+  }
+
+  names = path.map(step => step.name)
+  chapters.map(
+    ((name, generation)) => (name, query.answer(path, read_index(folder, generation, names)))
+  )
 }
 
 fn lock_to_read(folder: Path) -> io.Lock {
@@ -67,6 +88,18 @@ fn read_catalog(folder: Path) -> Catalog? {
   }
 
   catalog.decode(contents) else fail damaged(path)
+}
+
+fn read_index(folder: Path, generation: Generation, names: [Text]) -> Index {
+  path = index_path(folder, generation.number)
+  file = io.open(path) catch io.Error { reason: :missing, .. } { fail damaged(path) }
+  index_file.read(
+    generation.directory,
+    names,
+    block => file.read_exact(block.offset, block.size),
+  ) catch index_file.Damaged(_) {
+    fail damaged(path)
+  }
 }
 
 fn write_index(folder: Path, number: Int, contents: [u8]) {

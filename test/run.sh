@@ -29,6 +29,9 @@ echo '<section><table><note/></table></section>' | expect_exit 0 "$PROGRAM" load
 expect_exit 0 "$PROGRAM" list shelf/book
 expect_output 'one\t1\t5\ntwo\t2\t3\n'
 
+expect_exit 0 "$PROGRAM" query shelf/book section//table/note
+expect_output 'one\t25\t32\t3\ntwo\t16\t23\t2\n'
+
 expect_exit 1 "$PROGRAM" load shelf/book one missing.xml
 expect_text err 'no such file or folder'
 
