@@ -41,6 +41,20 @@ pub fn Catalog.put(
   generation
 }
 
+// Returns false if there's no such chapter. Its generation's number is never used again.
+pub fn Catalog.remove(edit self, name: ChapterName) -> Bool {
+  claim result == (old @chapters).has(name) and not @chapters.has(name)
+  claim @last_number == old @last_number and @differs_only_in(name, old self)
+
+  @chapters.swap_remove(name) is not none
+}
+
+pub fn Catalog.numbers_in_use(self) -> Set<Int> {
+  claim every number: Int { result.has(number) == @uses_number(number) }
+
+  Set.of(@chapters.map((_, generation) => generation.number))
+}
+
 // Returns the chapters in the order of their names.
 pub fn Catalog.in_order(self) -> List<(ChapterName, Generation)> {
   @chapters.map((name, generation) => (name, generation)).sorted_by(chapter => chapter.0[..])

@@ -10,6 +10,7 @@ import ./store
 // Keeps an index of a book's chapters in the folder BOOK, and finds elements by their paths.
 type Command =
   | load(book: cli.File, chapter: ChapterName, file: cli.FileOrDash)  // load or replace a chapter
+  | delete(book: cli.File, chapter: ChapterName)  // delete a chapter
   | list(book: cli.File)  // print each chapter's name, generation and number of elements
   | query(book: cli.File, path: Text, QueryOptions)  // find a path such as section//table/note
 
@@ -75,6 +76,7 @@ fn summary(name: ChapterName, generation: Generation) -> Text {
 fn run(command: Command) {
   match command {
     :load(book, chapter, file) => load(book.path(), chapter, file)
+    :delete(book, chapter) => store.delete(book.path(), chapter)
     :list(book) => list(book.path())
     :query(book, path, options) => find(book.path(), path, options)
   }

@@ -39,6 +39,12 @@ fn remove_file(path: Str) {
   scenarios.main_host().edit_disk(disk => { _ = disk.files.swap_remove(path) })
 }
 
+fn files_in_book() -> List<Text> {
+  var paths = List<Text>()
+  scenarios.main_host().edit_disk(disk => { paths = disk.files.keys() })
+  paths.filter(path => path.starts_with("book/")).sorted()
+}
+
 fn failure(exit_code: u8, message: Str) -> CommandResult {
   CommandResult { exit_code, stderr: "chapters: {message}\n" }
 }
@@ -90,6 +96,38 @@ test "a chapter's name is never taken for a path" with scenarios {
   })
 }
 
+test "a deleted chapter is gone, and its generation's number isn't reused" with scenarios {
+  with_book(() => {
+    expect output("delete book b") == ""
+    expect run_command("delete book b") == failure(1, "there is no chapter b")
+    expect output("query book /s") == "a\t0\t29\t0\n"
+    expect output("delete book a") == ""
+    expect output("list book") == "" and output("query book s") == ""
+    expect output("load book b second") == "b\t3\t4\n"
+  })
+}
+
+test "old generations and leftovers are removed, and other files are kept" with scenarios {
+  with_book(() => {
+    others = ["notes.index", "01.index", "+9.index", "0.index", "9.index.bak"]
+    for name in others { write_file("book/{name}", "mine") }
+    write_file("book/9.index", "left over")
+    _ = output("load book a second")
+    _ = output("delete book b")
+    expect [1, 2, 3, 9].filter(number => read_file_bytes("book/{number}.index") is not none) == [3]
+    expect others.all(name => read_file_bytes("book/{name}") is not none)
+  })
+}
+
+test "a cleanup that fails doesn't fail the load" with scenarios {
+  with_book(() => {
+    write_file("book/9.index/stuck", "")
+    ran = run_command("load book a second")
+    expect ran.exit_code == 0 and ran.stderr.contains("couldn't clean up")
+    expect output("list book") == "a\t3\t4\nb\t2\t5\n"
+  })
+}
+
 test "a refused load changes nothing" with scenarios {
   with_book(() => {
     expect run_command("load book a -", input: "<s>\n<t>")
@@ -102,6 +140,7 @@ test "a refused load changes nothing" with scenarios {
 
 test "a mistyped folder isn't taken for an empty book" with scenarios {
   with_book(() => {
+    expect run_command("delete boot a") == failure(1, "nothing has been loaded into boot")
     expect run_command("list boot") == failure(1, "nothing has been loaded into boot")
   })
 }
@@ -111,7 +150,7 @@ test "a damaged or lost catalog is reported, and never replaced" (is_lost: Bool)
     if is_lost { remove_file("book/catalog") } else { write_file("book/catalog", "") }
 
     before = read_file_bytes("book/1.index")
-    for command in ["list book", "query book s", "load book c second"] {
+    for command in ["list book", "query book s", "load book c second", "delete book a"] {
       expect run_command(command) == failure(3, `"book/catalog" is damaged or missing`)
     }
 
@@ -126,4 +165,21 @@ test "whatever fails, the first load happens wholly or not at all" with scenario
 test "whatever fails, a reload leaves the whole old generation or the whole new one"
     with scenarios {
   with_book(() => check_all_or_nothing("load book a second", reads: state))
+}
+
+test "whatever fails, a chapter is deleted wholly or not at all" with scenarios {
+  // If cleanup fails, the chapter's old file stays until the next change, as the next test shows.
+  with_book(() => check_all_or_nothing("delete book a", reads: state, ignored_files: [
+    "book/1.index",
+  ]))
+}
+
+test "whatever fails, the next change removes what was left" with scenarios {
+  command = each("delete book a", "load book a second")
+  with_book(() => {
+    _ = simulate(() => run_command(command))
+    _ = output("delete book b")
+    in_use = output("list book").lines().map(line => "book/{line.split('\t').list()[1]}.index")
+    expect files_in_book() == in_use + ["book/catalog"]
+  })
 }

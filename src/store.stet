@@ -4,6 +4,7 @@
 // one step that changes what anyone sees is the atomic replacement of the catalog.
 //
 // A writer locks the folder for itself, and readers share the lock.
+import file_changes
 import io
 import ./catalog { Catalog, ChapterName, Generation }
 import ./entries { Entries }
@@ -34,7 +35,16 @@ pub fn load(folder: Path, name: ChapterName, index: Index) -> Generation {
   generation = book.put(name, element_count, file.directory)
   write_index(folder, generation.number, file.contents)
   commit(folder, book)
+  clean_up(folder, book)
   generation
+}
+
+pub fn delete(folder: Path, name: ChapterName) {
+  _lock = lock_to_write(folder)
+  var book = read_existing_catalog(folder)
+  if not book.remove(name) { fail Problem.no_chapter(name) }
+  commit(folder, book)
+  clean_up(folder, book)
 }
 
 pub fn list(folder: Path) -> List<(ChapterName, Generation)> {
@@ -107,6 +117,24 @@ fn write_index(folder: Path, number: Int, contents: [u8]) {
 }
 
 fn commit(folder: Path, book: Catalog) { io.save(catalog_path(folder), book.encode()) }
+
+// Removes old generations, and whatever killed writers have left. The change has been committed by
+// now, so a failure here is only a warning, and the next writer tries again.
+fn clean_up(folder: Path, book: Catalog) {
+  remove_unused_files(folder, book) catch e { Log.line("chapters: couldn't clean up: {e}") }
+}
+
+fn remove_unused_files(folder: Path, book: Catalog) {
+  in_use = book.numbers_in_use()
+  for number in index_numbers(folder) {
+    if not in_use.has(number) { remove_index(folder, number) }
+  }
+
+  _ = file_changes.remove_temps(folder)
+  io.sync(folder)  // One sync covers all the removals.
+}
+
+fn remove_index(folder: Path, number: Int) { io.remove(index_path(folder, number), durable: false) }
 
 fn catalog_path(folder: Path) -> Path { "{folder}/catalog" }
 

@@ -32,6 +32,11 @@ expect_output 'one\t1\t5\ntwo\t2\t3\n'
 expect_exit 0 "$PROGRAM" query shelf/book section//table/note
 expect_output 'one\t25\t32\t3\ntwo\t16\t23\t2\n'
 
+expect_exit 0 "$PROGRAM" delete shelf/book one
+expect_exit 0 "$PROGRAM" query shelf/book note --count
+expect_output '1\n'
+test "$(ls -A shelf/book | tr '\n' ' ')" = '2.index catalog '
+
 expect_exit 1 "$PROGRAM" load shelf/book one missing.xml
 expect_text err 'no such file or folder'
 
