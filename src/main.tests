@@ -1,7 +1,9 @@
 // These tests run the real main on a simulated machine.
+import tasks
 import server/scenarios {
-  CommandResult, check_all_or_nothing, read_file_bytes, run_command, write_file,
+  CommandResult, check_all_or_nothing, check_concurrent, read_file_bytes, run_command, write_file,
 }
+import ./model { Route, Stroke, Tag }
 
 // The two drafts differ in every list, so a mixture of them can't pass for either.
 const first_draft = "<s><s><t><n/></t></s><n/></s>"
@@ -181,5 +183,81 @@ test "whatever fails, the next change removes what was left" with scenarios {
     _ = output("delete book b")
     in_use = output("list book").lines().map(line => "book/{line.split('\t').list()[1]}.index")
     expect files_in_book() == in_use + ["book/catalog"]
+  })
+}
+
+// Every command that writes, and those that read what they change.
+table Concurrent | arguments: Str {
+  reload         | "load book a second"
+  add            | "load book c second"
+  delete         | "delete book a"
+  query          | "query book s//t/n"
+  list           | "list book"
+}
+
+test "two commands at once act as if one ran after the other" with scenarios {
+  first = each(Concurrent.all)
+  second = each(Concurrent.all)
+  with_book(() => check_concurrent(first.arguments, second.arguments, reads: state))
+}
+
+test "two loads can start a book at once" with scenarios {
+  with_tool(() => check_concurrent("load book a first", "load book b second", reads: state))
+}
+
+test "whatever fails among three loads at once, none that finished is lost" with scenarios {
+  with_book(() => {
+    names = ["a", "c", "d"]
+    runs = simulate(() => tasks.map_index(3, at => run_command("load book {names[at]} second")))
+    scenarios.power_loss()
+    for at, ran in runs {
+      notes = run_command("query book n --chapter {names[at]}")
+      is_new = notes.stdout == "{names[at]}\t6\t10\t2\n{names[at]}\t10\t14\t2\n"
+      is_old = if names[at] == "a" {
+        notes.stdout == "a\t9\t13\t3\na\t21\t25\t1\n"
+      } else {
+        notes == failure(1, "there is no chapter {names[at]}")
+      }
+
+      was_reported = ran.exit_code == 0 or ran.stdout != ""
+      expect is_new or (is_old and not was_reported)
+    }
+
+    expect output("query book n --chapter b") == "b\t9\t13\t3\nb\t21\t25\t1\n"
+  })
+}
+
+type Name = one | two | three
+type Action = put(Name, Tag, List<Stroke>) | drop(Name) | cut_power
+type History = List<Action> where it.size <= 8
+
+test "after any history, a query finds what's in each chapter's latest text" (
+  history: History,
+  route: Route,
+) with scenarios {
+  with_tool(() => {
+    var latest = Map<Text, model.Chapter>()
+    for action in [Action.put(:two, :a, [])] + history {
+      match action {
+        :put(name, root, strokes) => {
+          chapter = model.write_chapter(root, strokes)
+          _ = output("load book {name.name} -", input: chapter.markup)
+          latest[name.name] = chapter
+        }
+        :drop(name) => {
+          was_there = latest.swap_remove(name.name) is not none
+          expect run_command("delete book {name.name}").exit_code == if was_there { 0 } else { 1 }
+        }
+        :cut_power => scenarios.power_loss()
+      }
+
+      var expected = ""
+      for name in ["one", "three", "two"] {
+        chapter = latest.get(name) else continue
+        for it in chapter.find(route) { expected.add("{name}\t{it.start}\t{it.end}\t{it.depth}\n") }
+      }
+
+      expect output("query book {model.write_route(route)}") == expected
+    }
   })
 }
