@@ -1,11 +1,32 @@
 // The command line. README.md describes the commands, their output and the exit codes.
 import cli
+import file_changes
 import io
 import system
 import ./catalog { ChapterName, Generation }
 import ./markup
 import ./query
 import ./store
+
+// An index file is only removed once a catalog that doesn't name it has been saved.
+claim before store.remove_index(_, number) {
+  last store.commit(_, book) returned _ and not book.uses_number(number)
+}
+
+// There's no other way to change a book.
+claim never uses files except [
+  files.read,
+  io.lock,
+  io.make_folders,
+  io.sync,
+  store.write_index,
+  store.commit,
+  store.remove_index,
+  file_changes.remove_temps,
+]
+
+claim never uses store.write_index except [store.load]
+claim never uses store.commit except [store.load, store.delete]
 
 // Keeps an index of a book's chapters in the folder BOOK, and finds elements by their paths.
 type Command =

@@ -26,6 +26,25 @@ Problem is Shown {
 
 // Makes `index` the chapter's new generation, which is durable when this returns.
 pub fn load(folder: Path, name: ChapterName, index: Index) -> Generation {
+  // The index is saved before the catalog names it, and never over a chapter's current one.
+  claim before write_index(_, number, _) {
+    last read_catalog returned found and (found is not some(was) or not was.uses_number(number))
+  }
+
+  claim before commit(_, now) {
+    now.chapters.get(name) is some(added) and write_index(number: added.number) returned _
+  }
+
+  // Every other chapter stays as it was.
+  claim before commit(_, now) {
+    last read_catalog returned found and now.differs_only_in(name, found else Catalog())
+  }
+
+  // A load only finishes once a catalog with its generation has been saved.
+  claim if succeeds {
+    last commit(_, now) returned _ and now.chapters.get(name) == result
+  }
+
   file = index_file.encode(index)
   element_count = index.map((_, list) => list.items.size).sum()
 
@@ -40,6 +59,15 @@ pub fn load(folder: Path, name: ChapterName, index: Index) -> Generation {
 }
 
 pub fn delete(folder: Path, name: ChapterName) {
+  // Every other chapter stays as it was.
+  claim before commit(_, now) {
+    last read_existing_catalog returned was and now.differs_only_in(name, was)
+  }
+
+  claim if succeeds {
+    last commit(_, now) returned _ and not now.chapters.has(name)
+  }
+
   _lock = lock_to_write(folder)
   var book = read_existing_catalog(folder)
   if not book.remove(name) { fail Problem.no_chapter(name) }
@@ -113,10 +141,16 @@ fn read_index(folder: Path, generation: Generation, names: [Text]) -> Index {
 }
 
 fn write_index(folder: Path, number: Int, contents: [u8]) {
+  claim if succeeds { io.save(data: contents, durable: true) returned _ }
+
   io.save(index_path(folder, number), contents)
 }
 
-fn commit(folder: Path, book: Catalog) { io.save(catalog_path(folder), book.encode()) }
+fn commit(folder: Path, book: Catalog) {
+  claim if succeeds { io.save(durable: true) returned _ }
+
+  io.save(catalog_path(folder), book.encode())
+}
 
 // Removes old generations, and whatever killed writers have left. The change has been committed by
 // now, so a failure here is only a warning, and the next writer tries again.
