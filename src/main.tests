@@ -201,6 +201,16 @@ test "two commands at once act as if one ran after the other" with scenarios {
   with_book(() => check_concurrent(first.arguments, second.arguments, reads: state))
 }
 
+test "a query that a load overtakes is tried again" with scenarios {
+  with_book(() => {
+    commands = ["query book s//t/n", "load book b second", "load book b second"]
+    runs = simulate(only: [], () => tasks.map_index(3, at => run_command(commands[at])))
+    expect runs.all(ran => ran.exit_code == 0)
+    expect runs[0].stdout == "a\t9\t13\t3\nb\t9\t13\t3\n"
+      or runs[0].stdout == "a\t9\t13\t3\nb\t6\t10\t2\nb\t10\t14\t2\n"
+  })
+}
+
 test "two loads can start a book at once" with scenarios {
   with_tool(() => check_concurrent("load book a first", "load book b second", reads: state))
 }

@@ -3,7 +3,7 @@
 // An index file never changes once the catalog names it, and nothing reads it before then. So the
 // one step that changes what anyone sees is the atomic replacement of the catalog.
 //
-// A writer locks the folder for itself, and readers share the lock.
+// Writers take turns by locking the folder. Readers seldom need the lock (see `with_catalog`).
 import file_changes
 import io
 import ./catalog { Catalog, ChapterName, Generation }
@@ -76,31 +76,33 @@ pub fn delete(folder: Path, name: ChapterName) {
 }
 
 pub fn list(folder: Path) -> List<(ChapterName, Generation)> {
-  _lock = lock_to_read(folder)
-  read_existing_catalog(folder).in_order()
+  with_catalog(folder, book => book.in_order())
 }
 
 // Answers a query in one chapter, or else in all of them, as they stand at one moment. It returns
-// the whole answer at once, so a slow reader of the output doesn't hold up writers, and damage
-// never leaves part of an answer printed.
+// the whole answer at once, so that neither damage nor a retry leaves part of one printed.
 pub fn find(folder: Path, path: Query, only: ChapterName?) -> List<(ChapterName, Entries)> {
-  _lock = lock_to_read(folder)
-  book = read_existing_catalog(folder)
-  chapters: List<(ChapterName, Generation)> = if only is some(name) {
-    [(name, book.chapters.get(name) else fail Problem.no_chapter(name))]
-  } else {
-    book.in_order()
-  }
-
   names = path.map(step => step.name)
-  chapters.map(
-    ((name, generation)) => (name, query.answer(path, read_index(folder, generation, names)))
+  with_catalog(
+    folder,
+    book => chosen_chapters(book, only).map(
+      ((name, generation)) => (name, query.answer(path, read_index(folder, generation, names)))
+    ),
   )
 }
 
-fn lock_to_read(folder: Path) -> io.Lock {
-  io.lock("{folder}/", shared: true) catch io.Error { reason: :missing, .. } {
-    fail no_book(folder)
+fn chosen_chapters(book: Catalog, only: ChapterName?) -> List<(ChapterName, Generation)> {
+  name = only else return book.in_order()
+  [(name, book.chapters.get(name) else fail Problem.no_chapter(name))]
+}
+
+// The first try takes no lock, since queries that kept overlapping would keep writers out for good.
+// A writer may then remove a file that this catalog names, which looks like damage. So damage is
+// only believed after a second try, with writers held off.
+fn with_catalog<T: Owned>(folder: Path, read: fn(Catalog) -> T fails Problem | io.Error) -> T {
+  read(read_existing_catalog(folder)) catch Problem.damaged(_) {
+    _lock = io.lock("{folder}/", shared: true)
+    read(read_existing_catalog(folder))
   }
 }
 
@@ -121,7 +123,7 @@ fn read_catalog(folder: Path) -> Catalog? {
   contents = io.read(path) catch io.Error { reason: :missing, .. } {
     // A first load that was killed leaves only generation 1. A later one shows that there was a
     // catalog, and to start afresh would overwrite what's left of the book.
-    if index_numbers(folder).any(number => number > 1) { fail damaged(path) }
+    if io.exists(folder) and index_numbers(folder).any(number => number > 1) { fail damaged(path) }
     return none
   }
 

@@ -37,6 +37,9 @@ expect_exit 0 "$PROGRAM" query shelf/book note --count
 expect_output '1\n'
 test "$(ls -A shelf/book | tr '\n' ' ')" = '2.index catalog '
 
+# A query doesn't wait for the writers' lock.
+expect_exit 0 flock shelf/book timeout 20 "$PROGRAM" query shelf/book note
+
 expect_exit 1 "$PROGRAM" load shelf/book one missing.xml
 expect_text err 'no such file or folder'
 
