@@ -13,3 +13,19 @@
 4. A load that was reported as finished is never lost, even if others run at the same time.
 5. Loading or deleting one chapter leaves the others alone, and a refused load changes nothing.
 6. If a file is damaged, I'm told so, and never given a wrong answer.
+
+## Other rules that a user would notice
+- A chapter's name is any text that isn't empty and has no ASCII control characters. Names of
+  chapters and elements are compared byte for byte, so case matters.
+- An element's name starts with a letter, `_` or a character outside ASCII, and may go on with digits,
+  `-`, `.` and `:`. Entities aren't expanded, and a `<` in text has to be written `&lt;`.
+- Generations are numbered across the whole book, and a finished load's number is never used again.
+- A load makes the book's folder. Other commands refuse a folder that nothing has been loaded into.
+- Deleting or querying a chapter that isn't there is refused. A query with no matches succeeds.
+- A query sees all the chapters as they stood at one moment. Loads and deletes wait for each other.
+- A query that meets damage prints no matches. Loading or deleting that chapter mends the book.
+- If the catalog is damaged or lost, every command refuses, and the chapters have to be loaded into a
+  new folder. A book that has only ever had one load can't tell a lost catalog from a killed load.
+- In the book's folder, `catalog`, names such as `12.index` and the hidden files of unfinished saves
+  belong to the program. Other files are left alone.
+- If old files can't be removed, the command warns and still succeeds. The next change tries again.
