@@ -44,24 +44,18 @@ pub fn Entries.descendants_of(self, outer: Entries) -> Entries {
   claim result.items == @items.filter(inner => outer.items.any(it => is_ancestor(it, inner)))
 
   proof later_entries_start_later(outer.items)
-  proof later_entries_start_later(@items)
   var found = List<Entry>(), passed = 0, furthest_end = -1
   for at, inner in @items {
-    invariant found == @items[..at].filter(done => outer.items.any(it => is_ancestor(it, done)))
-    invariant is_in_document_order(found)
     invariant at == @items.size or every done in found { done.start < @items[at].start }
-    invariant passed == 0 or at == @items.size or outer.items[passed - 1].start < @items[at].start
     invariant is_furthest_end(furthest_end, outer.items[..passed])
 
     while passed < outer.items.size and outer.items[passed].start < inner.start {
       invariant passed == 0 or outer.items[passed - 1].start < inner.start
-      invariant is_furthest_end(furthest_end, outer.items[..passed])
 
       furthest_end = max(furthest_end, outer.items[passed].end)
       passed += 1
     }
 
-    prove (inner.end <= furthest_end) == outer.items.any(it => is_ancestor(it, inner))
     if inner.end <= furthest_end { found.push(inner) }
   }
 
@@ -74,11 +68,8 @@ pub fn Entries.children_of(self, outer: Entries) -> Entries {
   claim result.items == @items.filter(inner => outer.items.any(it => is_parent(it, inner)))
 
   proof later_entries_start_later(outer.items)
-  proof later_entries_start_later(@items)
   var found = List<Entry>(), passed = 0, furthest_ends = Map<Int, Size>()
   for at, inner in @items {
-    invariant found == @items[..at].filter(done => outer.items.any(it => is_parent(it, done)))
-    invariant is_in_document_order(found)
     invariant at == @items.size or every done in found { done.start < @items[at].start }
     invariant passed == 0 or at == @items.size or outer.items[passed - 1].start < @items[at].start
     invariant are_furthest_ends(furthest_ends, outer.items[..passed])

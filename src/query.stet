@@ -34,6 +34,7 @@ pub fn answer(steps: Query, index: Index) -> Entries {
 
   var found = first_step(steps[0], index)
   for at in 1..steps.size {
+    // The prover doesn't need this, but it's why joining from left to right gives the answer.
     invariant found.items == matches(steps[..at], index)
 
     found = next_step(found, steps[at], index)
@@ -92,6 +93,4 @@ pub proof fn answers_only_move_forward(steps: Query, index: Index, earlier: Size
   claim if earlier < later < answer(steps, index).items.size {
     answer(steps, index).items[earlier].start < answer(steps, index).items[later].start
   }
-
-  entries.later_entries_start_later(answer(steps, index).items)
 }
