@@ -71,6 +71,49 @@ test "a query prints each match once, in order, without the chapter's text" with
   })
 }
 
+// Generated paths are short and have few names, so they wouldn't notice a list that wasn't read.
+test "a long path finds its match, and every one of its names counts" with scenarios {
+  names = List.filled_by(40, at => "n{at}")
+  opening = names.map(name => "<{name}>").join("")
+  closing = names.reversed().map(name => "</{name}>").join("")
+  with_tool(() => {
+    _ = output("load book a -", input: opening + "<end/>" + closing)
+    for separator in ["/", "//"] {
+      expect output("query book {names.join(separator)}/end")
+        == "a\t{opening.size}\t{opening.size + 6}\t40\n"
+    }
+
+    for at in 0..names.size {
+      var others = copy names
+      others[at] = "end"
+      expect output("query book {others.join("//")}/end") == ""
+    }
+  })
+}
+
+test "each of many chapters is answered from its own lists" with scenarios {
+  with_tool(() => {
+    // Chapter n has its note n bytes further on. They aren't loaded in the order of their names.
+    for n in reverse 10..40 {
+      _ = output("load book {n} -", input: "<s>{" ".repeat(n)}<n/></s>")
+    }
+
+    lines = List.filled_by(30, at => 10 + at).map(n => "{n}\t{n + 3}\t{n + 7}\t1\n")
+    expect output("query book s/n") == lines.join("")
+    for at, line in lines { expect output("query book s/n --chapter {10 + at}") == line }
+  })
+}
+
+test "offsets count every byte of the file, from its byte-order mark on" with scenarios {
+  text = "\u{feff}<s>\r\né<n/></s>"
+  with_tool(() => {
+    write_file("marked", text)
+    _ = output("load book a marked")
+    _ = output("load book b -", input: text)
+    expect output("query book n") == "a\t10\t14\t1\nb\t10\t14\t1\n"
+  })
+}
+
 test "a damaged or lost index is reported, and a new load mends it" with scenarios {
   with_book(() => {
     if each(false, true) {
