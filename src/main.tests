@@ -1,4 +1,5 @@
 // These tests run the real main on a simulated machine.
+import sim
 import tasks
 import server/scenarios {
   CommandResult, check_all_or_nothing, check_concurrent, read_file_bytes, run_command, write_file,
@@ -229,6 +230,46 @@ test "whatever fails, the next change removes what was left" with scenarios {
   })
 }
 
+// Kills a command just before its nth file operation. Returns false if it ended before that one.
+fn kill_at(operation: Int, command: Str) -> Bool {
+  (_, killed) = sim.pause_at_file_operation(
+    operation,
+    1m,
+    () => run_command(command),
+    caller => sim.kill(caller),
+  )
+
+  killed is not none
+}
+
+const most_operations = 60
+
+test "once a killed delete is found to have happened, a power cut can't undo it" with scenarios {
+  operation = each(1..=most_operations)
+  with_book(() => {
+    was_killed = kill_at(operation, "delete book a")
+    if operation == most_operations { expect not was_killed }  // So no operation was left out.
+
+    again = run_command("delete book a")
+    expect again == CommandResult {} or again == failure(1, "there is no chapter a")
+    scenarios.power_loss()
+    expect output("list book") == "b\t2\t5\n"
+  })
+}
+
+// If the second load's index outlasted the first load's catalog, the book would count as damaged.
+test "a power cut in the load after a killed first load leaves a sound book" with scenarios {
+  operation = each(1..=most_operations)
+  with_tool(() => {
+    was_killed = kill_at(operation, "load book a first")
+    if operation == most_operations { expect not was_killed }
+
+    _ = simulate(only: [:power_loss], () => run_command("load book b second"))
+    _ = output("load book b second")
+    expect output("query book n --chapter b") == "b\t6\t10\t2\nb\t10\t14\t2\n"
+  })
+}
+
 // Every command that writes, and those that read what they change.
 table Concurrent | arguments: Str {
   reload         | "load book a second"
@@ -251,6 +292,27 @@ test "a query that a load overtakes is tried again" with scenarios {
     expect runs.all(ran => ran.exit_code == 0)
     expect runs[0].stdout == "a\t9\t13\t3\nb\t9\t13\t3\n"
       or runs[0].stdout == "a\t9\t13\t3\nb\t6\t10\t2\nb\t10\t14\t2\n"
+  })
+}
+
+test "a query's second try holds off writers, so it isn't overtaken twice" with scenarios {
+  with_book(() => {
+    // The query stops at a's index, and a load removes the one that it was going to read for b.
+    scenarios.set_disk_fault(:stalled("book/1.index"))
+    reader = scenarios.start_command("query book s//t/n")
+    expect reader.wait_for_exit(1s) is none
+    expect output("load book b first") == "b\t3\t5\n"
+
+    // Its second try stops at b's new index, which another load is about to replace.
+    scenarios.set_disk_fault(:stalled("book/3.index"))
+    expect reader.wait_for_exit(1s) is none
+    writer = scenarios.start_command("load book b second")
+    expect writer.wait_for_exit(1s) is none
+    expect output("list book") == "a\t1\t5\nb\t3\t5\n"
+
+    scenarios.set_disk_fault(:ok)
+    expect reader.wait_for_exit(1m) == 0 and reader.stdout() == "a\t9\t13\t3\nb\t9\t13\t3\n"
+    expect writer.wait_for_exit(1m) == 0 and writer.stdout() == "b\t4\t4\n"
   })
 }
 
