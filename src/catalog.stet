@@ -72,6 +72,8 @@ pub spec fn Catalog.differs_only_in(self, name: ChapterName, before: Catalog) ->
 
 // The file has the signature, a checksum of the rest, and then the catalog.
 pub fn Catalog.encode(self) -> List<u8> {
+  claim decode(result) == self
+
   body = bytes.encode(self)
   concat([signature, crc.crc32c(0, body).le_bytes(), body])
 }

@@ -9,8 +9,8 @@ import ./query
 import ./store
 
 // An index file is only removed once a catalog that doesn't name it has been saved.
-claim before store.remove_index(_, number) {
-  last store.commit(_, book) returned _ and not book.uses_number(number)
+claim before store.remove_index(folder, number) {
+  last store.commit(to, book) returned _ and to == folder and not book.uses_number(number)
 }
 
 // There's no other way to change a book.
@@ -50,6 +50,13 @@ const refused_code: u8 = 1
 const storage_code: u8 = 3
 
 fn load(book: Path, chapter: ChapterName, file: cli.FileOrDash) {
+  // It reports a load only once the file's index has been committed as this chapter.
+  claim before io.write_stdout(_) {
+    any store.load(folder, name, index) returned _ {
+      folder == book and name == chapter and read_markup(file) returned index
+    }
+  }
+
   generation = store.load(book, chapter, read_markup(file))
   io.write_stdout(summary(chapter, generation))
 }
@@ -104,6 +111,11 @@ fn run(command: Command) {
 }
 
 fn main() -> u8 {
+  // A request that's refused, or a bad command line, changes nothing.
+  claim if result != 0 and result != storage_code {
+    store.write_index never called and store.commit never called
+  }
+
   command = cli.read<Command>("chapters") catch e { return cli.report(e) }
   run(command) catch e {
     return match e {

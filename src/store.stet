@@ -26,6 +26,11 @@ Problem is Shown {
 
 // Makes `index` the chapter's new generation, which is durable when this returns.
 pub fn load(folder: Path, name: ChapterName, index: Index) -> Generation {
+  // It builds on this book's catalog as it is once it has the lock, and writes only to this book.
+  claim before read_catalog(from) { from == folder and lock_to_write(folder) returned _ }
+  claim before write_index(to, _, _) { to == folder }
+  claim before commit(to, _) { to == folder }
+
   // The index is saved before the catalog names it, and never over a chapter's current one.
   claim before write_index(_, number, _) {
     last read_catalog returned found and (found is not some(was) or not was.uses_number(number))
@@ -35,9 +40,12 @@ pub fn load(folder: Path, name: ChapterName, index: Index) -> Generation {
     now.chapters.get(name) is some(added) and write_index(number: added.number) returned _
   }
 
-  // Every other chapter stays as it was.
+  // Every other chapter stays as it was, and the number is one that no commit has had.
   claim before commit(_, now) {
-    last read_catalog returned found and now.differs_only_in(name, found else Catalog())
+    last read_catalog returned found
+      and now.differs_only_in(name, found else Catalog())
+      and now.chapters.get(name)?.number == now.last_number
+      and now.last_number > (found else Catalog()).last_number
   }
 
   // A load only finishes once a catalog with its generation has been saved.
@@ -59,9 +67,15 @@ pub fn load(folder: Path, name: ChapterName, index: Index) -> Generation {
 }
 
 pub fn delete(folder: Path, name: ChapterName) {
-  // Every other chapter stays as it was.
+  // It builds on this book's catalog as it is once it has the lock, and writes only to this book.
+  claim before read_catalog(from) { from == folder and lock_to_write(folder) returned _ }
+  claim before commit(to, _) { to == folder }
+
+  // Every other chapter stays as it was, and the deleted one's number isn't freed.
   claim before commit(_, now) {
-    last read_existing_catalog returned was and now.differs_only_in(name, was)
+    last read_catalog returned some(was)
+      and now.differs_only_in(name, was)
+      and now.last_number == was.last_number
   }
 
   claim if succeeds {
@@ -101,13 +115,19 @@ fn chosen_chapters(book: Catalog, only: ChapterName?) -> List<(ChapterName, Gene
 // only believed after a second try, with writers held off.
 fn with_catalog<T: Owned>(folder: Path, read: fn(Catalog) -> T fails Problem | io.Error) -> T {
   read(read_existing_catalog(folder)) catch Problem.damaged(_) {
-    _lock = io.lock("{folder}/", shared: true)
+    _lock = io.lock(lock_path(folder), shared: true)
     read(read_existing_catalog(folder))
   }
 }
 
 fn lock_to_write(folder: Path) -> io.Lock {
-  lock = io.lock("{folder}/") catch io.Error { reason: :missing, .. } { fail no_book(folder) }
+  claim before io.sync(_) {
+    any io.lock(path, _, shared) returned _ { path == lock_path(folder) and not shared }
+  }
+
+  claim if succeeds { io.sync(folder) returned _ }
+
+  lock = io.lock(lock_path(folder)) catch io.Error { reason: :missing, .. } { fail no_book(folder) }
 
   // The last writer may have been killed after it replaced the catalog, but before it synced the
   // folder. Nothing may be built on that catalog while a power cut could still undo it.
@@ -119,6 +139,17 @@ fn read_existing_catalog(folder: Path) -> Catalog { read_catalog(folder) else fa
 
 // Returns none if no load has ever finished here.
 fn read_catalog(folder: Path) -> Catalog? {
+  claim if succeeds and result is some(book) {
+    any io.read(from, _) returned contents {
+      from == catalog_path(folder) and catalog.decode(contents) == book
+    }
+  }
+
+  // A catalog that can't be read, or is damaged, is never taken for a new book.
+  claim if succeeds and result is none {
+    any io.read(from, _) failed error { from == catalog_path(folder) and error.reason is :missing }
+  }
+
   path = catalog_path(folder)
   contents = io.read(path) catch io.Error { reason: :missing, .. } {
     // A first load that was killed leaves only generation 1. A later one shows that there was a
@@ -143,13 +174,24 @@ fn read_index(folder: Path, generation: Generation, names: [Text]) -> Index {
 }
 
 fn write_index(folder: Path, number: Int, contents: [u8]) {
-  claim if succeeds { io.save(data: contents, durable: true) returned _ }
+  claim if succeeds {
+    io.save(index_path(folder, number), contents, true) returned _
+  }
+
+  claim before io.save(path, _, _) { path == index_path(folder, number) }
+  claim io.save.calls.size <= 1
+  claim never uses files except [io.save]
 
   io.save(index_path(folder, number), contents)
 }
 
 fn commit(folder: Path, book: Catalog) {
   claim if succeeds { io.save(durable: true) returned _ }
+  claim before io.save(path, contents, _) {
+    path == catalog_path(folder) and catalog.decode(contents) == book
+  }
+
+  claim never uses files except [io.save]
 
   io.save(catalog_path(folder), book.encode())
 }
@@ -170,7 +212,15 @@ fn remove_unused_files(folder: Path, book: Catalog) {
   io.sync(folder)  // One sync covers all the removals.
 }
 
-fn remove_index(folder: Path, number: Int) { io.remove(index_path(folder, number), durable: false) }
+fn remove_index(folder: Path, number: Int) {
+  claim before io.remove(path, _) { path == index_path(folder, number) }
+  claim never uses files except [io.remove]
+
+  io.remove(index_path(folder, number), durable: false)
+}
+
+// The slash makes it a lock on the folder, which is never created as a file.
+fn lock_path(folder: Path) -> Path { "{folder}/" }
 
 fn catalog_path(folder: Path) -> Path { "{folder}/catalog" }
 

@@ -1,0 +1,6 @@
+// The claims say which of these paths each save and removal is given. A proof can't see a path's
+// text, so that they name different files is tested here.
+test "each generation has a file of its own, and none of them is the catalog" (number: Int) {
+  expect index_path("book", number).display() == "book/{number}.index"
+  expect catalog_path("book").display() == "book/catalog"
+}
