@@ -1,13 +1,13 @@
+import system { FakeDisk }
 import ./model { Stroke, Tag }
 
 const all_names: List<Text> = ["a", "b", "c"]
 
+with Fs, Disk, FileInfo, FileControl = FakeDisk.new()
+
 fn read_from(contents: [u8], directory: Block, names: [Text]) -> Index {
-  read(
-    directory,
-    names,
-    block => contents.slice(block.offset, block.offset + block.size).map(part => copy part),
-  )
+  Fs.write_file("1.index", contents)
+  read(io.open("1.index"), directory, names)
 }
 
 test "an index reads back as it was written" (root: Tag, strokes: List<Stroke>) {

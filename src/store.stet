@@ -36,8 +36,12 @@ pub fn load(folder: Path, name: ChapterName, index: Index) -> Generation {
     last read_catalog returned found and (found is not some(was) or not was.uses_number(number))
   }
 
+  // The file that the catalog names holds this index, at the place where the catalog says to look.
   claim before commit(_, now) {
-    now.chapters.get(name) is some(added) and write_index(number: added.number) returned _
+    now.chapters.get(name) is some(added)
+      and last write_index(_, number, contents) returned _
+      and number == added.number
+      and index_file.stores(contents, added.directory, index)
   }
 
   // Every other chapter stays as it was, and the number is one that no commit has had.
@@ -164,11 +168,7 @@ fn read_catalog(folder: Path) -> Catalog? {
 fn read_index(folder: Path, generation: Generation, names: [Text]) -> Index {
   path = index_path(folder, generation.number)
   file = io.open(path) catch io.Error { reason: :missing, .. } { fail damaged(path) }
-  index_file.read(
-    generation.directory,
-    names,
-    block => file.read_exact(block.offset, block.size),
-  ) catch index_file.Damaged(_) {
+  index_file.read(file, generation.directory, names) catch index_file.Damaged(_) {
     fail damaged(path)
   }
 }
