@@ -57,7 +57,18 @@ pub fn Catalog.numbers_in_use(self) -> Set<Int> {
 
 // Returns the chapters in the order of their names.
 pub fn Catalog.in_order(self) -> List<(ChapterName, Generation)> {
+  claim @is_listed_by(result)
+
   @chapters.map((name, generation) => (name, generation)).sorted_by(chapter => chapter.0[..])
+}
+
+// Every chapter is there once, with its current generation, in the order of their names.
+pub spec fn Catalog.is_listed_by(self, listed: [(ChapterName, Generation)]) -> Bool {
+  (every chapter in listed { @chapters.get(chapter.0) == chapter.1 })
+    and (every name, _ in @chapters {
+      any chapter in listed { chapter.0 == name }
+    })
+    and every i in 1..listed.size { listed[i - 1].0 < listed[i].0 }
 }
 
 pub spec fn Catalog.uses_number(self, number: Int) -> Bool {

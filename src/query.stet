@@ -66,7 +66,7 @@ fn next_step(outer: Entries, step: Step, index: Index) -> Entries {
 
 // What a path means: the elements with its last name that have a parent or an ancestor among the
 // matches of the path before that name.
-spec fn matches(steps: [Step], index: Index) -> [Entry] {
+pub spec fn matches(steps: [Step], index: Index) -> [Entry] {
   last = steps.last() else return []
   candidates = named(last.name, index)
   if steps.size == 1 {
@@ -86,6 +86,16 @@ spec fn is_reached(inner: Entry, axis: Axis, outer: [Entry]) -> Bool {
 
 spec fn named(name: Text, index: Index) -> [Entry] {
   if index.get(name) is some(list) { list.items } else { [] }
+}
+
+// So a query may leave the rest of an index unread.
+pub proof fn other_names_are_ignored(steps: [Step], part: Index, whole: Index) {
+  require every step in steps { part.get(step.name) == whole.get(step.name) }
+  claim matches(steps, part) == matches(steps, whole)
+
+  if steps.size > 1 {
+    other_names_are_ignored(steps[..steps.size - 1], part, whole)
+  }
 }
 
 // However elements nest, a reader of the answer never sees one twice, or has to go back.

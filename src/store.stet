@@ -94,24 +94,125 @@ pub fn delete(folder: Path, name: ChapterName) {
 }
 
 pub fn list(folder: Path) -> List<(ChapterName, Generation)> {
+  claim never uses files except [files.read, io.lock]
+  claim before read_catalog(from) { from == folder }
+  claim if succeeds {
+    last read_catalog returned some(book) and book.is_listed_by(result)
+  }
+
   with_catalog(folder, book => book.in_order())
 }
 
 // Answers a query in one chapter, or else in all of them, as they stand at one moment. It returns
 // the whole answer at once, so that neither damage nor a retry leaves part of one printed.
 pub fn find(folder: Path, path: Query, only: ChapterName?) -> List<(ChapterName, Entries)> {
-  names = path.map(step => step.name)
-  with_catalog(
-    folder,
-    book => chosen_chapters(book, only).map(
-      ((name, generation)) => (name, query.answer(path, read_index(folder, generation, names)))
-    ),
-  )
+  claim never uses files except [files.read, io.lock]
+  claim before read_catalog(from) { from == folder }
+
+  // The whole answer comes from one catalog.
+  claim if succeeds {
+    last read_catalog returned some(book)
+      and has_chapters(result, book, only)
+      and has_matches(result, path, folder, book)
+  }
+
+  // Damage is only believed on a second try, which reads the catalog again once it has the lock.
+  claim if fails Problem.damaged(_) { read_catalog.calls.size == 2 }
+  claim before read_catalog(_) {
+    read_catalog never called or io.lock(lock_path(folder)) returned _
+  }
+
+  with_catalog(folder, book => find_in_book(folder, book, path, only))
+}
+
+fn find_in_book(
+  folder: Path,
+  book: Catalog,
+  path: Query,
+  only: ChapterName?,
+) -> List<(ChapterName, Entries)> {
+  claim if succeeds {
+    has_chapters(result, book, only) and has_matches(result, path, folder, book)
+  }
+
+  chosen = chosen_chapters(book, only)
+  var found = List<(ChapterName, Entries)>()
+  for at, (name, generation) in chosen {
+    invariant found.size == at and every i in 0..at { found[i].0 == chosen[i].0 }
+    invariant has_matches(found, path, folder, book)
+
+    found.push((name, find_in(folder, generation, path)))
+  }
+
+  found
+}
+
+fn find_in(folder: Path, generation: Generation, path: Query) -> Entries {
+  claim if succeeds { are_matches(result, path, folder, generation) }
+
+  // A file that's there, and is as `load` saved it, is never called damaged.
+  claim every contents: List<u8> {
+    every whole: Index {
+      if io.open never failed and is_as_saved(folder, generation, contents, whole) {
+        succeeds or fails io.Error
+      }
+    }
+  }
+
+  part = read_index(folder, generation, path.map(step => step.name))
+  prove every whole: Index {
+    if every step in path { part.get(step.name) == whole.get(step.name) } {
+      query.matches(path, part) == query.matches(path, whole)
+    }
+  } by {
+    query.other_names_are_ignored(path, part, whole)
+  }
+
+  query.answer(path, part)
 }
 
 fn chosen_chapters(book: Catalog, only: ChapterName?) -> List<(ChapterName, Generation)> {
+  claim fails == (only is some(asked) and not book.chapters.has(asked))
+
   name = only else return book.in_order()
   [(name, book.chapters.get(name) else fail Problem.no_chapter(name))]
+}
+
+// There's an answer for the chapter that was asked for, or else for each one, once and in order.
+spec fn has_chapters(found: [(ChapterName, Entries)], book: Catalog, only: ChapterName?) -> Bool {
+  if only is some(name) { return found.size == 1 and found[0].0 == name }
+  has_all = every name, _ in book.chapters { found.any(chapter => chapter.0 == name) }
+  has_all and every i in 1..found.size { found[i - 1].0 < found[i].0 }
+}
+
+// Each chapter's answer is from the generation that the catalog gives it.
+spec fn has_matches(
+  found: [(ChapterName, Entries)],
+  path: Query,
+  folder: Path,
+  book: Catalog,
+) -> Bool {
+  every chapter in found {
+    book.chapters.get(chapter.0) is some(generation)
+      and are_matches(chapter.1, path, folder, generation)
+  }
+}
+
+// If the generation's file is as `load` saved it, these are the matches in the whole of its index.
+spec fn are_matches(found: Entries, path: Query, folder: Path, generation: Generation) -> Bool {
+  every contents: List<u8> {
+    every whole: Index {
+      if is_as_saved(folder, generation, contents, whole) {
+        found.items == query.matches(path, whole)
+      }
+    }
+  }
+}
+
+// Every read of the generation's file has agreed with `contents`, which holds the index `whole`.
+spec fn is_as_saved(folder: Path, generation: Generation, contents: [u8], whole: Index) -> Bool {
+  io.holds(index_path(folder, generation.number).display(), contents)
+    and index_file.stores(contents, generation.directory, whole)
 }
 
 // The first try takes no lock, since queries that kept overlapping would keep writers out for good.
