@@ -4,6 +4,7 @@ import file_changes
 import io
 import system
 import ./catalog { ChapterName, Generation }
+import ./entries { Entries, Entry }
 import ./markup
 import ./query
 import ./store
@@ -73,6 +74,27 @@ fn read_markup(file: cli.FileOrDash) -> markup.Index {
 }
 
 fn find(book: Path, path: Str, options: QueryOptions) {
+  claim before store.find(folder, steps, only) {
+    folder == book
+      and only == options.chapter
+      and query.parse(path) returns asked
+      and steps == asked
+  }
+
+  // It prints the store's whole answer and nothing else, and nothing at all if there's no answer.
+  claim if succeeds {
+    last store.find returned found
+      and io.printed()
+        == if options.count {
+          "{found.sum(chapter => chapter.1.items.size)}\n".bytes
+        } else {
+          lines_for(found)
+        }
+  }
+
+  claim before io.with_stdout(_) { store.find returned _ }
+  claim before io.write_stdout(_) { store.find returned _ }
+
   steps = query.parse(path) catch e {
     fail Refused { message: "column {e.column} of the path: {e.message}" }
   }
@@ -83,13 +105,31 @@ fn find(book: Path, path: Str, options: QueryOptions) {
     return
   }
 
-  io.with_stdout(
-    add => for (chapter, matches) in found {
-      for entry in matches.items {
-        add("{chapter}\t{entry.start}\t{entry.end}\t{entry.depth}\n")
-      }
-    }
-  )
+  print_matches(found)
+}
+
+fn print_matches(found: [(ChapterName, Entries)]) {
+  claim if succeeds { io.printed() == lines_for(found) }
+
+  for at, (chapter, matches) in found {
+    invariant io.printed() == lines_for(found[..at])
+
+    print_chapter(chapter, matches.items)
+  }
+}
+
+fn print_chapter(chapter: ChapterName, matches: [Entry]) {
+  claim if succeeds { io.printed() == chapter_lines(chapter, matches) }
+
+  io.with_stdout(add => for it in matches { add("{chapter}\t{it.start}\t{it.end}\t{it.depth}\n") })
+}
+
+spec fn lines_for(found: [(ChapterName, Entries)]) -> [u8] {
+  found.flat_map(chapter => chapter_lines(chapter.0, chapter.1.items))
+}
+
+spec fn chapter_lines(chapter: ChapterName, matches: [Entry]) -> [u8] {
+  matches.flat_map(it => "{chapter}\t{it.start}\t{it.end}\t{it.depth}\n".bytes)
 }
 
 fn list(book: Path) {
