@@ -7,7 +7,7 @@ import bytes { Bytes }
 import crc
 import io
 import ./entries { Entries }
-import ./markup { Index }
+import ./tree { Index }
 
 pub data Block { offset: Size, size: Size, checksum: u32 }
 

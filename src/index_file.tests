@@ -1,4 +1,5 @@
 import system { FakeDisk }
+import ./markup
 import ./model { Stroke, Tag }
 
 const all_names: List<Text> = ["a", "b", "c"]

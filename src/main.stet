@@ -6,6 +6,7 @@ import system
 import ./catalog { ChapterName, Generation }
 import ./entries { Entries, Entry }
 import ./markup
+import ./tree { Index }
 import ./query
 import ./store
 
@@ -62,7 +63,7 @@ fn load(book: Path, chapter: ChapterName, file: cli.FileOrDash) {
   io.write_stdout(summary(chapter, generation))
 }
 
-fn read_markup(file: cli.FileOrDash) -> markup.Index {
+fn read_markup(file: cli.FileOrDash) -> Index {
   contents = io.reader_or_stdin(file.path()).read_all() catch e {
     fail Refused { message: e.unquoted() }
   }

@@ -1,18 +1,10 @@
 // Reads a chapter's markup, which is a subset of XML, and lists where each element is.
 import scan
-import ./entries { Entries, Entry }
+import ./outline { OpenElement, Outline }
+import ./tree { Index }
 
-// Each element name's entries.
-pub type Index = Map<Text, Entries>
-
-// An element whose closing tag hasn't come yet. `position` is its place in its name's list.
-data OpenElement { name: Str, position: Size }
-
-type Parser {
-  scanner: scan.Scanner,
-  lists: Map<Text, List<Entry>> = Map(),
-  open: List<OpenElement> = [],
-}
+type Parser { scanner: scan.Scanner, outline: Outline = Outline() }
+  claim @outline.reached <= @scanner.offset()
 
 // Markup that is passed over, along with any tags in it.
 table Ignored | opener: Str | closer: Str {
@@ -25,13 +17,12 @@ const whitespace = ascii_set(" \t\r\n")
 
 // Returns the index of a chapter. It doesn't recurse, so elements may nest to any depth.
 pub fn index(text: Str) -> Index fails scan.ParseError {
+  claim if succeeds { tree.is_tree(result) }
+
   var parser = Parser { scanner: scan.new(text) }
   _ = parser.scanner.eat("\u{feff}")
   parser.read_chapter()
-
-  var by_name = Index()
-  for name, items in take parser.lists { by_name[name] = Entries(items) }
-  by_name
+  parser.outline.finish()
 }
 
 // Consumes the name of an element or an attribute. Queries spell names in the same way.
@@ -49,11 +40,19 @@ fn can_start_name(c: Char) -> Bool {
 
 // A chapter is exactly one element, so input that was cut short can't pass for a whole chapter.
 fn Parser.read_chapter(edit self) {
+  proved require @outline.reached == 0
+  claim if succeeds { @outline.reached > 0 and @outline.open.is_empty() }
+
   @skip_margin()
   @read_opening_tag()
-  while @open.last() is some(innermost) {
+  while @outline.open.last() is some(innermost) {
+    invariant @outline.reached > 0
+
     _ = @scanner.eat_until('<')
-    if @scanner.is_at_end() { fail @never_closed(innermost) }
+    if @scanner.is_at_end() {
+      fail @scanner.error_at(innermost.start, "<{innermost.name}> is never closed")
+    }
+
     if @scanner.rest.starts_with("</") {
       @read_closing_tag(innermost)
     } else if not @skip_ignored() {
@@ -92,16 +91,14 @@ fn Parser.skip_ignored(edit self) -> Bool {
 }
 
 fn Parser.read_opening_tag(edit self) {
+  proved require @outline.reached == 0 or not @outline.open.is_empty()
+  claim if succeeds { @outline.reached > 0 }
+
   start = @scanner.offset()
   if not @scanner.eat("<") { fail @scanner.error("expected an element") }
   name = read_name(edit @scanner)
   is_empty = @read_rest_of_tag()
-
-  // An entry is added when its element opens, which keeps each list in document order. Its closing
-  // tag moves `end` later.
-  edit list = @lists.get_or_insert(name, [])
-  list.push(Entry { start, end: @scanner.offset(), depth: @open.size })
-  if not is_empty { @open.push(OpenElement { name, position: list.size - 1 }) }
+  @outline.begin(name, start, @scanner.offset(), is_empty)
 }
 
 // Passes over a tag's attributes and its end. Returns true if it ends with `/>`.
@@ -131,6 +128,8 @@ fn Parser.skip_quoted_value(edit self) {
 }
 
 fn Parser.read_closing_tag(edit self, innermost: OpenElement) {
+  proved require not @outline.open.is_empty()
+
   start = @scanner.offset()
   @scanner.expect_token("</")
   name = read_name(edit @scanner)
@@ -139,12 +138,5 @@ fn Parser.read_closing_tag(edit self, innermost: OpenElement) {
     fail @scanner.error_at(start, "expected </{innermost.name}>, but found </{name}>")
   }
 
-  edit list = @lists.get(name) else panic("an open element has an entry")
-  list[innermost.position].end = @scanner.offset()
-  _ = @open.pop()
-}
-
-fn Parser.never_closed(self, element: OpenElement) -> scan.ParseError {
-  list = @lists.get(element.name) else panic("an open element has an entry")
-  @scanner.error_at(list[element.position].start, "<{element.name}> is never closed")
+  @outline.close(@scanner.offset())
 }

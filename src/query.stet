@@ -1,7 +1,8 @@
 // Path queries, such as `section//table/note`, and how they're answered from an index.
 import scan
 import ./entries { Entries, Entry, is_ancestor, is_parent }
-import ./markup { Index }
+import ./markup
+import ./tree { Index }
 
 // How a step's element is related to the one before it. For the first step, that's the chapter.
 pub type Axis = child | descendant

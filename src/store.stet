@@ -9,7 +9,7 @@ import io
 import ./catalog { Catalog, ChapterName, Generation }
 import ./entries { Entries }
 import ./index_file
-import ./markup { Index }
+import ./tree { Index }
 import ./query { Query }
 
 pub type Problem = no_book(Text) | no_chapter(Text) | damaged(Text)
@@ -26,6 +26,8 @@ Problem is Shown {
 
 // Makes `index` the chapter's new generation, which is durable when this returns.
 pub fn load(folder: Path, name: ChapterName, index: Index) -> Generation {
+  proved require tree.is_tree(index)  // The joins' answers only mean something in a tree.
+
   // It builds on this book's catalog as it is once it has the lock, and writes only to this book.
   claim before read_catalog(from) { from == folder and lock_to_write(folder) returned _ }
   claim before write_index(to, _, _) { to == folder }

@@ -1,0 +1,57 @@
+// A chapter's index, and what it takes for its spans and depths to describe a tree.
+import ./entries { Entries, Entry, is_ancestor, is_parent }
+
+// Each element name's entries.
+pub type Index = Map<Text, Entries>
+
+pub spec fn is_element(index: Index, entry: Entry) -> Bool {
+  any _, list in index { list.items.has(entry) }
+}
+
+// The first element has depth 0. Every other has a parent, and no two spans partly overlap.
+pub spec fn is_tree(index: Index) -> Bool {
+  has_root = any root: Entry { is_element(index, root) and root.depth == 0 }
+  has_root and every it: Entry {
+    if is_element(index, it) { fits_in(index, it) }
+  }
+}
+
+spec fn fits_in(index: Index, it: Entry) -> Bool {
+  has_parent = any outer: Entry { is_element(index, outer) and is_parent(outer, it) }
+  follows_all = every other: Entry {
+    if is_element(index, other) and other.start <= it.start { other == it or follows(other, it) }
+  }
+
+  it.start < it.end and (it.depth == 0 or has_parent) and follows_all
+}
+
+// An element comes either after the end of an earlier one, or inside it and deeper.
+pub spec fn follows(earlier: Entry, later: Entry) -> Bool {
+  is_inside = is_ancestor(earlier, later) and earlier.depth < later.depth
+  later.depth > 0 and (earlier.end <= later.start or is_inside)
+}
+
+// The joins go by depths. To an editor, a parent is the nearest element around another, and the
+// outermost element is the one with none around it. In a tree, those are the same.
+pub proof fn parent_is_nearest_ancestor(index: Index, outer: Entry, inner: Entry) {
+  require is_tree(index) and is_element(index, outer) and is_element(index, inner)
+  claim is_parent(outer, inner)
+    == (is_ancestor(outer, inner) and not any between: Entry {
+      is_element(index, between) and is_ancestor(outer, between) and is_ancestor(between, inner)
+    })
+}
+
+pub proof fn depth_0_is_around_all_others(index: Index, root: Entry, other: Entry) {
+  require is_tree(index) and is_element(index, root) and is_element(index, other)
+  require root.depth == 0 and other != root
+  claim is_ancestor(root, other) and other.depth > 0
+  decreases other.depth
+
+  prove every parent: Entry {
+    if is_element(index, parent) and is_parent(parent, other) and parent != root {
+      is_ancestor(root, parent)
+    }
+  } by {
+    depth_0_is_around_all_others(index, root, parent)
+  }
+}
