@@ -130,6 +130,38 @@ test "a damaged or lost index is reported, and a new load mends it" with scenari
   })
 }
 
+test "whichever byte of a book is changed, a command is right or says so" with scenarios {
+  path = each("book/catalog", "book/1.index", "book/2.index")
+  with_book(() => {
+    commands = state + ["query book s//t/n"]
+    answers = commands.map(command => CommandResult { stdout: output(command) })
+    reported = failure(3, "\"{path}\" is damaged or missing")
+    contents = read_file_bytes(path) else panic("the book has this file")
+    for at in 0..contents.size {
+      var changed = copy contents
+      changed[at] ^= 1
+      write_file(path, changed)
+      runs = commands.map(command => run_command(command))
+      for i, ran in runs { expect ran == answers[i] or ran == reported }
+      expect runs.last() == reported  // That query reads every block.
+    }
+  })
+}
+
+test "a read that fails is never taken for an empty list or a missing chapter" with scenarios {
+  command = each("query book s//t/n", "query book n --chapter b", "list book")
+  with_book(() => {
+    answer = CommandResult { stdout: output(command) }
+    ran = simulate(only: [:error], () => run_command(command))
+    if ran.stderr.contains("standard output") {
+      // It was the output that failed, and what had been printed by then can't be taken back.
+      expect ran.exit_code == 3 and answer.stdout.starts_with(ran.stdout)
+    } else {
+      expect ran == answer or (ran.exit_code == 3 and ran.stdout == "")
+    }
+  })
+}
+
 test "a chapter's name is never taken for a path" with scenarios {
   with_tool(() => {
     for name in ["../first", "catalog", "第一章 ".repeat(100)] {

@@ -40,6 +40,12 @@ test "$(ls -A shelf/book | tr '\n' ' ')" = '2.index catalog '
 # A query doesn't wait for the writers' lock.
 expect_exit 0 flock shelf/book timeout 20 "$PROGRAM" query shelf/book note
 
+# Output that's lost is a failure, so a cut-off answer can't pass for a whole one.
+to_full_disk() { "$PROGRAM" "$@" > /dev/full; }
+expect_exit 3 to_full_disk query shelf/book note
+expect_exit 3 to_full_disk query shelf/book note --count
+expect_exit 3 to_full_disk list shelf/book
+
 expect_exit 1 "$PROGRAM" load shelf/book one missing.xml
 expect_text err 'no such file or folder'
 
