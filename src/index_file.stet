@@ -63,7 +63,6 @@ pub fn encode(index: Index) -> Encoded {
   }
 
   directory = add_block(edit contents, bytes.encode(listed))
-  prove lists_all(listed, contents, index)
   Encoded { contents, directory }
 }
 

@@ -46,7 +46,7 @@ fn Parser.read_chapter(edit self) {
   @skip_margin()
   @read_opening_tag()
   while @outline.open.last() is some(innermost) {
-    invariant @outline.reached > 0
+    invariant @outline.reached > 0  // The outermost element has been opened.
 
     _ = @scanner.eat_until('<')
     if @scanner.is_at_end() {

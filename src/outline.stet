@@ -43,6 +43,12 @@ pub fn Outline.begin(edit self, name: Str, start: Size, end: Size, is_empty: Boo
     every it in list { is_listed(@lists, it) and it.start < start }
   }
 
+  // The innermost open element is the new one's parent.
+  spec parent = @open.last().map(it => @lists[it.name][it.position])
+  prove if parent is some(it) {
+    is_listed(@lists, it) and is_open(@open, it) and it.depth + 1 == entry.depth
+  }
+
   position = add_entry(edit @lists, name, entry)
   if not is_empty { @open.push(OpenElement { name, start, position }) }
   @reached = proof_only(end)
@@ -54,7 +60,16 @@ pub fn Outline.close(edit self, end: Size) {
   claim @reached == end
 
   innermost = @open.pop() else panic("an element is open")
+  spec was = @lists
   move_end(edit @lists, innermost.name, innermost.position, end)
+
+  // Each parent is still listed, though this one has a new end.
+  prove every it: Entry {
+    if is_listed(was, it) {
+      is_listed(@lists, if it.start == innermost.start { Entry { ..it, end } } else { it })
+    }
+  }
+
   @reached = proof_only(end)
 }
 
@@ -95,7 +110,6 @@ fn move_end(edit lists: Lists, name: Str, position: Size, end: Size) {
   }
 
   edit list = lists.get(name) else panic("an open element has an entry")
-  proof entries.later_entries_start_later(list)
   list[position].end = end
 }
 
@@ -104,11 +118,10 @@ fn index_of(take lists: Lists) -> Index {
   claim every it: Entry { is_element(result, it) == is_listed(old lists, it) }
 
   var index = Index()
-  spec var count = 0
+  spec var count = 0  // A loop that takes a Map has no position for its invariants to name.
   for name, items in take lists {
     invariant every done, list in index { (old lists).get(done) == list.items }
     invariant every i in 0..count { index.has((old lists).entry_list()[i].key) }
-    invariant count <= (old lists).size
 
     index[name] = Entries(items)
     spec count += 1
