@@ -53,6 +53,7 @@ const storage_code: u8 = 3
 
 fn load(book: Path, chapter: ChapterName, file: cli.FileOrDash) {
   // It reports a load only once the file's index has been committed as this chapter.
+  claim never uses Stdout except [io.write_stdout]
   claim before io.write_stdout(_) {
     any store.load(folder, name, index) returned _ {
       folder == book and name == chapter and read_markup(file) returned index
@@ -93,6 +94,7 @@ fn find(book: Path, path: Str, options: QueryOptions) {
         }
   }
 
+  claim never uses Stdout except [io.with_stdout, io.write_stdout]
   claim before io.with_stdout(_) { store.find returned _ }
   claim before io.write_stdout(_) { store.find returned _ }
 
