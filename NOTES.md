@@ -17,8 +17,9 @@
 ## Other rules that a user would notice
 - A chapter's name is any text that isn't empty and has no ASCII control characters. Names of
   chapters and elements are compared byte for byte, so case matters.
-- An element's name starts with a letter, `_` or a character outside ASCII, and may go on with digits,
-  `-`, `.` and `:`. Entities aren't expanded, and a `<` in text has to be written `&lt;`.
+- An element's name starts with a letter, `_` or a character outside ASCII that isn't a space, and may
+  go on with digits, `-`, `.` and `:`. Entities aren't expanded, and a `<` in text has to be written
+  `&lt;`.
 - Generations are numbered across the whole book, and a finished load's number is never used again.
 - A load makes the book's folder. Other commands refuse a folder that nothing has been loaded into.
 - Deleting or querying a chapter that isn't there is refused. A query with no matches succeeds.

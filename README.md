@@ -46,19 +46,46 @@ million elements loaded in 1.3 s and 430 MB, and a query with two million matche
 
 ## What's proved, and what's tested
 
-Proved, for every input:
-- Given a chapter's lists and a path's steps, the answer has exactly the elements that match, each
-  once and in document order.
-- A load saves its index before the catalog that names it, under a number that no chapter has.
-- A load or a delete only succeeds once its catalog has been saved durably, and that catalog leaves
-  every other chapter as it was.
-- An index is only removed once a catalog without its number has been saved.
+**Proved, for every input.** Of the markup:
+- A chapter that's accepted is indexed as a tree. One element is around all the others, no two spans
+  partly overlap, and each depth is one more than that of the nearest element around it. So the
+  joins' "parent" is that nearest element.
 
-Checked at run time: the checksum of the catalog and of each block that's read, and that each list is
-in order when it's built or read.
+Of a query that succeeds:
+- It reads the chapters from one catalog, and answers for the one that was asked for, or else for
+  each of them once, in the order of their names.
+- If a chapter's file holds what its load saved, the answer has exactly the elements of that index
+  that match the path's steps, each once and in document order.
+- It prints that whole answer, or its count, and nothing else.
 
-Only tested:
-- Reading markup and paths, the order of chapters, and the output, against a model that walks a tree.
-- The files' names and bytes, and that damage is noticed, with every flipped bit and cut of small ones.
+Of a query that doesn't:
+- It prints no matches unless it has the whole answer.
+- An index file that opens, and holds what its load saved, is never called damaged. Damage is only
+  reported after taking the lock and trying again from the catalog.
+
+Of loads and deletes:
+- Each takes the writers' lock and syncs the folder before it reads the catalog.
+- A load saves its index to its generation's file before the catalog names it, under a number above
+  any that the catalog has given out. Those bytes hold every list of the index.
+- Each only succeeds, and a load is only reported, once a durable save to the catalog's file has
+  returned. Those bytes read back as a catalog with the change, and every other chapter as it was.
+- An index file is only removed once a catalog without its number has been saved.
+- A command that exits with 1 or 2 has saved no index and no catalog, and removed no index.
+
+These proofs are about one command's calls. They don't say what the disk keeps after a crash, or what
+other commands do meanwhile, and they don't rule out a panic.
+
+**Checked at run time:** the checksum of the catalog and of each block that's read, and that each
+list that's read is in order. A checksum has 32 bits, so it catches accidents, and not forgery.
+
+**Only tested:**
+- That good markup is accepted and bad markup refused, and that the tree has just the text's elements,
+  under their names and at their offsets. Also reading a path into steps. Both are compared with a
+  model that walks a tree.
+- That valid commands succeed, the other exit codes, and what `load` and `list` print.
+- That different generations and the catalog have different file names, and that old files do go.
+- That damage is noticed, with every flipped bit and cut of small files, and with failing reads.
+- That a lock is held for as long as it's needed, with two and three commands at once, and with a
+  query that loads try to overtake twice.
 - That those saves really leave the old generation or the new one, and lose no finished load: under
-  simulated kills, power cuts, disk errors and simultaneous commands, and under real kills.
+  simulated kills, power cuts and disk errors, a power cut after a kill, and real kills.
