@@ -236,6 +236,19 @@ test "a damaged or lost catalog is reported, and never replaced" (is_lost: Bool)
   })
 }
 
+test "a book that loses its catalog after just one load isn't taken for a new one" with scenarios {
+  with_tool(() => {
+    expect output("load book a first") == "a\t1\t5\n"
+    before = read_file_bytes("book/1.index")
+    remove_file("book/catalog")
+    for command in ["load book c second", "list book", "query book s", "delete book a"] {
+      expect run_command(command) == failure(3, `"book/catalog" is damaged or missing`)
+    }
+
+    expect read_file_bytes("book/1.index") == before
+  })
+}
+
 test "whatever fails, the first load happens wholly or not at all" with scenarios {
   with_tool(() => check_all_or_nothing("load book a first", reads: state))
 }
