@@ -38,6 +38,9 @@ pub fn load(folder: Path, name: ChapterName, index: Index) -> Generation {
     last read_catalog returned found and (found is not some(was) or not was.uses_number(number))
   }
 
+  // No index is saved before there's a catalog, so a kill can't make the catalog look lost.
+  claim before write_index(_, _, _) { last read_catalog returned some(_) or commit returned _ }
+
   // The file that the catalog names holds this index, at the place where the catalog says to look.
   claim before commit(_, now) {
     now.chapters.get(name) is some(added)
@@ -255,6 +258,12 @@ fn read_catalog(folder: Path) -> Catalog? {
   // A catalog that can't be read, or is damaged, is never taken for a new book.
   claim if succeeds and result is none {
     any io.read(from, _) failed error { from == catalog_path(folder) and error.reason is :missing }
+  }
+
+  // Nor is a lost one, while the folder has any index.
+  claim if succeeds and result is none {
+    io.exists(folder) returned false
+      or any index_numbers(from) returned numbers { from == folder and numbers.is_empty() }
   }
 
   path = catalog_path(folder)
