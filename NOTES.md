@@ -26,8 +26,7 @@
 - A query sees all the chapters as they stood at one moment. Loads and deletes wait for each other.
 - A query that meets damage prints no matches. Loading or deleting that chapter mends the book.
 - If the catalog is damaged or lost, every command refuses, and the chapters have to be loaded into a
-  new folder. But with no catalog and no generation after the first, the folder counts as new, since
-  that's what a killed first load leaves.
+  new folder. A folder only counts as new if it has neither a catalog nor an index file.
 - In the book's folder, `catalog`, names such as `12.index` and the hidden files of unfinished saves
   belong to the program. Other files are left alone.
 - If old files can't be removed, the command warns and still succeeds. The next change tries again.

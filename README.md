@@ -65,6 +65,8 @@ Of a query that doesn't:
 
 Of loads and deletes:
 - Each takes the writers' lock and syncs the folder before it reads the catalog.
+- A load saves no index until the book has a catalog, and only starts a new book if it found neither
+  a catalog nor an index file. Telling index files by their names is only tested.
 - A load saves its index to its generation's file before the catalog names it, under a number above
   any that the catalog has given out. Those bytes hold every list of the index.
 - Each only succeeds, and a load is only reported, once a durable save to the catalog's file has

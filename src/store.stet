@@ -43,18 +43,22 @@ pub fn load(folder: Path, name: ChapterName, index: Index) -> Generation {
 
   // The file that the catalog names holds this index, at the place where the catalog says to look.
   claim before commit(_, now) {
-    now.chapters.get(name) is some(added)
-      and last write_index(_, number, contents) returned _
-      and number == added.number
-      and index_file.stores(contents, added.directory, index)
+    if not starts_book(now) {
+      now.chapters.get(name) is some(added)
+        and last write_index(_, number, contents) returned _
+        and number == added.number
+        and index_file.stores(contents, added.directory, index)
+    }
   }
 
   // Every other chapter stays as it was, and the number is one that no commit has had.
   claim before commit(_, now) {
-    last read_catalog returned found
-      and now.differs_only_in(name, found else Catalog())
-      and now.chapters.get(name)?.number == now.last_number
-      and now.last_number > (found else Catalog()).last_number
+    if not starts_book(now) {
+      last read_catalog returned found
+        and now.differs_only_in(name, found else Catalog())
+        and now.chapters.get(name)?.number == now.last_number
+        and now.last_number > (found else Catalog()).last_number
+    }
   }
 
   // A load only finishes once a catalog with its generation has been saved.
@@ -67,12 +71,24 @@ pub fn load(folder: Path, name: ChapterName, index: Index) -> Generation {
 
   io.make_folders(folder)
   _lock = lock_to_write(folder)
-  var book = read_catalog(folder) else Catalog()
+  var book = read_catalog(folder) else start_book(folder)
   generation = book.put(name, element_count, file.directory)
   write_index(folder, generation.number, file.contents)
   commit(folder, book)
   clean_up(folder, book)
   generation
+}
+
+// A book has a catalog before its first index, so an index without one is always a sign of damage.
+fn start_book(folder: Path) -> Catalog {
+  book = Catalog()
+  commit(folder, book)
+  book
+}
+
+// This is a load's first save, of an empty catalog where there was none.
+spec fn starts_book(book: Catalog) -> Bool {
+  book == Catalog() and last read_catalog returned none and commit never called
 }
 
 pub fn delete(folder: Path, name: ChapterName) {
@@ -245,9 +261,13 @@ fn lock_to_write(folder: Path) -> io.Lock {
   lock
 }
 
-fn read_existing_catalog(folder: Path) -> Catalog { read_catalog(folder) else fail no_book(folder) }
+fn read_existing_catalog(folder: Path) -> Catalog {
+  book = read_catalog(folder) else fail no_book(folder)
+  if book.last_number == 0 { fail no_book(folder) }  // The first load hasn't been committed.
+  book
+}
 
-// Returns none if no load has ever finished here.
+// Returns none if no book has been started here.
 fn read_catalog(folder: Path) -> Catalog? {
   claim if succeeds and result is some(book) {
     any io.read(from, _) returned contents {
@@ -268,9 +288,8 @@ fn read_catalog(folder: Path) -> Catalog? {
 
   path = catalog_path(folder)
   contents = io.read(path) catch io.Error { reason: :missing, .. } {
-    // A first load that was killed leaves only generation 1. A later one shows that there was a
-    // catalog, and to start afresh would overwrite what's left of the book.
-    if io.exists(folder) and index_numbers(folder).any(number => number > 1) { fail damaged(path) }
+    // An index shows that there was a catalog, and to start afresh would overwrite what's left.
+    if io.exists(folder) and not index_numbers(folder).is_empty() { fail damaged(path) }
     return none
   }
 
