@@ -361,6 +361,25 @@ test "a query's second try holds off writers, so it isn't overtaken twice" with 
   })
 }
 
+// If each query held the lock for a while, those that overlap could keep the load out for good.
+test "no query of a damaged chapter keeps the load that mends it waiting" with scenarios {
+  operation = each(1..=most_operations)
+  with_book(() => {
+    if each(false, true) { remove_file("book/2.index") } else { write_file("book/2.index", "") }
+
+    (_, has_loaded) = sim.pause_at_file_operation(
+      operation,
+      1m,
+      () => run_command("query book s"),
+      _ => scenarios.start_command("load book b second").wait_for_exit(1s) == 0,
+    )
+
+    expect has_loaded != false
+    if operation == 1 { expect has_loaded == true }
+    if operation == most_operations { expect has_loaded is none }
+  })
+}
+
 test "two loads can start a book at once" with scenarios {
   with_tool(() => check_concurrent("load book a first", "load book b second", reads: state))
 }
