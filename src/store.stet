@@ -143,6 +143,13 @@ pub fn find(folder: Path, path: Query, only: ChapterName?) -> List<(ChapterName,
     read_catalog never called or io.lock(lock_path(folder)) returned _
   }
 
+  // It only holds writers off once one has got through, so queries can't keep them out for good.
+  claim before io.lock(_) {
+    any read_catalog(_) returned one {
+      any read_catalog(_) returned other { one != other }
+    }
+  }
+
   with_catalog(folder, book => find_in_book(folder, book, path, only))
 }
 
