@@ -60,8 +60,11 @@ Of a query that succeeds:
 
 Of a query that doesn't:
 - It prints no matches unless it has the whole answer.
-- An index file that opens, and holds what its load saved, is never called damaged. Damage is only
-  reported after taking the lock and trying again from the catalog.
+- An index file that opens, and holds what its load saved, is never called damaged. Damage to an index
+  is only reported if the catalog is unchanged afterward, or after taking the lock and trying again.
+
+Of any query:
+- It only takes the lock, which holds loads up, after it has seen the catalog change.
 
 Of loads and deletes:
 - Each takes the writers' lock and syncs the folder before it reads the catalog.

@@ -380,6 +380,22 @@ test "no query of a damaged chapter keeps the load that mends it waiting" with s
   })
 }
 
+test "a book that's being started is never taken for a damaged one" with scenarios {
+  reader = each("list book", "query book s")
+  operation = each(1..=most_operations)
+  with_tool(() => {
+    (ran, _) = sim.pause_at_file_operation(
+      operation,
+      1m,
+      () => run_command(reader),
+      _ => output("load book a first"),
+    )
+
+    expect ran == failure(1, "nothing has been loaded into book")
+      or ran == CommandResult { stdout: output(reader) }
+  })
+}
+
 test "two loads can start a book at once" with scenarios {
   with_tool(() => check_concurrent("load book a first", "load book b second", reads: state))
 }

@@ -3,7 +3,7 @@
 // An index file never changes once the catalog names it, and nothing reads it before then. So the
 // one step that changes what anyone sees is the atomic replacement of the catalog.
 //
-// Writers take turns by locking the folder. Readers seldom need the lock (see `with_catalog`).
+// Writers take turns by locking the folder. Readers seldom need the lock (see `find`).
 import file_changes
 import io
 import ./catalog { Catalog, ChapterName, Generation }
@@ -115,13 +115,13 @@ pub fn delete(folder: Path, name: ChapterName) {
 }
 
 pub fn list(folder: Path) -> List<(ChapterName, Generation)> {
-  claim never uses files except [files.read, io.lock]
+  claim never uses files except [files.read]
   claim before read_catalog(from) { from == folder }
   claim if succeeds {
     last read_catalog returned some(book) and book.is_listed_by(result)
   }
 
-  with_catalog(folder, book => book.in_order())
+  read_existing_catalog(folder).in_order()
 }
 
 // Answers a query in one chapter, or else in all of them, as they stand at one moment. It returns
@@ -137,10 +137,17 @@ pub fn find(folder: Path, path: Query, only: ChapterName?) -> List<(ChapterName,
       and has_matches(result, path, folder, book)
   }
 
-  // Damage is only believed on a second try, which reads the catalog again once it has the lock.
-  claim if fails Problem.damaged(_) { read_catalog.calls.size == 2 }
-  claim before read_catalog(_) {
-    read_catalog never called or io.lock(lock_path(folder)) returned _
+  // An index is only called damaged if the catalog is the same afterward, or on a second try, which
+  // is from a catalog that was read with the lock.
+  claim if fails Problem.damaged(_) and read_catalog never failed {
+    find_in_book.calls.size == 2
+      or after find_in_book(_, book, _, _) failed _ { read_catalog returned some(book) }
+  }
+
+  claim before find_in_book(_, book, _, _) {
+    find_in_book never called
+      or (io.lock(lock_path(folder)) returned _
+        and after io.lock(_) returned _ { read_catalog returned some(book) })
   }
 
   // It only holds writers off once one has got through, so queries can't keep them out for good.
@@ -150,7 +157,14 @@ pub fn find(folder: Path, path: Query, only: ChapterName?) -> List<(ChapterName,
     }
   }
 
-  with_catalog(folder, book => find_in_book(folder, book, path, only))
+  // The first try takes no lock, so a writer may remove a file that this catalog names. That looks
+  // like damage, but a writer replaces the catalog first.
+  first = read_existing_catalog(folder)
+  find_in_book(folder, first, path, only) catch Problem.damaged(file) {
+    if read_existing_catalog(folder) == first { fail Problem.damaged(file) }
+    _lock = io.lock(lock_path(folder), shared: true)
+    find_in_book(folder, read_existing_catalog(folder), path, only)
+  }
 }
 
 fn find_in_book(
@@ -243,16 +257,6 @@ spec fn is_as_saved(folder: Path, generation: Generation, contents: [u8], whole:
     and index_file.stores(contents, generation.directory, whole)
 }
 
-// The first try takes no lock, since queries that kept overlapping would keep writers out for good.
-// A writer may then remove a file that this catalog names, which looks like damage. So damage is
-// only believed after a second try, with writers held off.
-fn with_catalog<T: Owned>(folder: Path, read: fn(Catalog) -> T fails Problem | io.Error) -> T {
-  read(read_existing_catalog(folder)) catch Problem.damaged(_) {
-    _lock = io.lock(lock_path(folder), shared: true)
-    read(read_existing_catalog(folder))
-  }
-}
-
 fn lock_to_write(folder: Path) -> io.Lock {
   claim before io.sync(_) {
     any io.lock(path, _, shared) returned _ { path == lock_path(folder) and not shared }
@@ -295,9 +299,10 @@ fn read_catalog(folder: Path) -> Catalog? {
 
   path = catalog_path(folder)
   contents = io.read(path) catch io.Error { reason: :missing, .. } {
-    // An index shows that there was a catalog, and to start afresh would overwrite what's left.
-    if io.exists(folder) and not index_numbers(folder).is_empty() { fail damaged(path) }
-    return none
+    if not io.exists(folder) or index_numbers(folder).is_empty() { return none }
+
+    // An index shows that a catalog has been saved. It's lost, unless a first load has just begun.
+    io.read(path) catch io.Error { reason: :missing, .. } { fail damaged(path) }
   }
 
   catalog.decode(contents) else fail damaged(path)
