@@ -206,6 +206,18 @@ test "a cleanup that fails doesn't fail the load" with scenarios {
   })
 }
 
+test "a file that can't be removed doesn't keep the other old ones" with scenarios {
+  with_book(() => {
+    _ = output("load book a second")
+    write_file("book/1.index/stuck", "")
+    for command in ["load book a first", "load book a second", "delete book b"] {
+      expect run_command(command).exit_code == 0
+    }
+
+    expect files_in_book() == ["book/1.index/stuck", "book/5.index", "book/catalog"]
+  })
+}
+
 test "a refused load changes nothing" with scenarios {
   with_book(() => {
     expect run_command("load book a -", input: "<s>\n<t>")
