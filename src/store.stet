@@ -342,6 +342,12 @@ fn commit(folder: Path, book: Catalog) {
 // Removes old generations, and whatever killed writers have left. The change has been committed by
 // now, so a failure here is only a warning, and the next writer tries again.
 fn clean_up(folder: Path, book: Catalog) {
+  // Whatever fails, it tries to remove everything else.
+  claim file_changes.remove_temps(folder) called and index_numbers(folder) called
+  claim after index_numbers(_) returned numbers {
+    every number in numbers { book.uses_number(number) or remove_index(folder, number) called }
+  }
+
   remove_unused_files(folder, book) catch e { Log.line("chapters: couldn't clean up: {e}") }
 }
 
