@@ -29,4 +29,5 @@
   new folder. A folder only counts as new if it has neither a catalog nor an index file.
 - In the book's folder, `catalog`, names such as `12.index` and the hidden files of unfinished saves
   belong to the program. Other files are left alone.
-- If old files can't be removed, the command warns and still succeeds. The next change tries again.
+- If an old file can't be removed, the command warns, removes the others and still succeeds. The next
+  change tries again.

@@ -74,7 +74,8 @@ Of loads and deletes:
   any that the catalog has given out. Those bytes hold every list of the index.
 - Each only succeeds, and a load is only reported, once a durable save to the catalog's file has
   returned. Those bytes read back as a catalog with the change, and every other chapter as it was.
-- An index file is only removed once a catalog without its number has been saved.
+- An index file is only removed once a catalog without its number has been saved. A cleanup tries to
+  remove every such file that it finds, even if some can't be removed.
 - A command that exits with 1 or 2 has saved no index and no catalog, and removed no index.
 
 These proofs are about one command's calls. They don't say what the disk keeps after a crash, or what

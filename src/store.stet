@@ -345,21 +345,31 @@ fn clean_up(folder: Path, book: Catalog) {
   // Whatever fails, it tries to remove everything else.
   claim file_changes.remove_temps(folder) called and index_numbers(folder) called
   claim after index_numbers(_) returned numbers {
-    every number in numbers { book.uses_number(number) or remove_index(folder, number) called }
+    every number in numbers {
+      book.uses_number(number) or remove_index(folder, number) called
+    }
   }
 
-  remove_unused_files(folder, book) catch e { Log.line("chapters: couldn't clean up: {e}") }
+  remove_unused_indexes(folder, book) catch e { warn_of_leftovers(e) }
+  _ = file_changes.remove_temps(folder) catch e { warn_of_leftovers(e) }
+  io.sync(folder) catch e { warn_of_leftovers(e) }  // One sync covers all the removals.
 }
 
-fn remove_unused_files(folder: Path, book: Catalog) {
+fn remove_unused_indexes(folder: Path, book: Catalog) {
   in_use = book.numbers_in_use()
-  for number in index_numbers(folder) {
-    if not in_use.has(number) { remove_index(folder, number) }
-  }
+  numbers = index_numbers(folder)
+  for at, number in numbers {
+    invariant every done in numbers[..at] {
+      book.uses_number(done) or remove_index(folder, done) called
+    }
 
-  _ = file_changes.remove_temps(folder)
-  io.sync(folder)  // One sync covers all the removals.
+    if not in_use.has(number) {
+      remove_index(folder, number) catch e { warn_of_leftovers(e) }
+    }
+  }
 }
+
+fn warn_of_leftovers(error: io.Error) { Log.line("chapters: couldn't clean up: {error}") }
 
 fn remove_index(folder: Path, number: Int) {
   claim before io.remove(path, _) { path == index_path(folder, number) }
