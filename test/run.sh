@@ -37,6 +37,21 @@ expect_exit 0 "$PROGRAM" query shelf/book note --count
 expect_output '1\n'
 test "$(ls -A shelf/book | tr '\n' ' ')" = '2.index catalog '
 
+# Names keep their bytes: one in Latin-1, and U+10FEE9, which is how an argument's text escapes that é.
+latin_1=$(printf 'caf\351')
+escape=$(printf 'caf\364\217\273\251')
+for name in "$latin_1" "$escape"; do
+  printf '<%s/>' "$escape" | expect_exit 0 "$PROGRAM" load names "$name" -
+  expect_output "$name\t1\t1\n"
+  expect_exit 0 "$PROGRAM" list names
+  expect_output "$name\t1\t1\n"
+  expect_exit 0 "$PROGRAM" query names "$escape" --chapter "$name"
+  expect_output "$name\t0\t10\t0\n"
+  expect_exit 1 "$PROGRAM" query names "$latin_1"
+  expect_text err "the path isn't UTF-8"
+  rm -r names
+done
+
 # A query doesn't wait for the writers' lock.
 expect_exit 0 flock shelf/book timeout 20 "$PROGRAM" query shelf/book note
 
