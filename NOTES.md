@@ -15,8 +15,9 @@
 6. If a file is damaged, I'm told so, and never given a wrong answer.
 
 ## Other rules that a user would notice
-- A chapter's name is any text that isn't empty and has no ASCII control characters. Names of
-  chapters and elements are compared byte for byte, so case matters.
+- A chapter's name can't be empty or have ASCII control characters. It needn't be UTF-8, and is
+  printed as it was given. A path has to be UTF-8. Names of chapters and elements are compared byte
+  for byte, so case matters.
 - An element's name starts with a letter, `_` or a character outside ASCII that isn't a space, and may
   go on with digits, `-`, `.` and `:`. Entities aren't expanded, and a `<` in text has to be written
   `&lt;`.

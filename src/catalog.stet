@@ -3,7 +3,8 @@ import bytes { Bytes }
 import crc
 import ./index_file { Block }
 
-// Names are printed as a column of a line, so they can't hold tabs or line breaks.
+// Names are printed as a column of a line, so they can't hold tabs or line breaks. A name is an
+// argument's text, and `system.raw_name_bytes` gives back the bytes that were typed.
 pub type ChapterName = Text
   where not it.is_empty() and it.bytes.all(byte => byte >= ' ' and byte != 0x7f),
     "can't be empty or have control characters"

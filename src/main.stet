@@ -2,7 +2,7 @@
 import cli
 import file_changes
 import io
-import system
+import system { raw_name_bytes }
 import ./catalog { ChapterName, Generation }
 import ./entries { Entries, Entry }
 import ./markup
@@ -77,10 +77,7 @@ fn read_markup(file: cli.FileOrDash) -> Index {
 
 fn find(book: Path, path: Str, options: QueryOptions) {
   claim before store.find(folder, steps, only) {
-    folder == book
-      and only == options.chapter
-      and query.parse(path) returns asked
-      and steps == asked
+    folder == book and only == options.chapter and read_path(path) returns asked and steps == asked
   }
 
   // It prints the store's whole answer and nothing else, and nothing at all if there's no answer.
@@ -98,17 +95,20 @@ fn find(book: Path, path: Str, options: QueryOptions) {
   claim before io.with_stdout(_) { store.find returned _ }
   claim before io.write_stdout(_) { store.find returned _ }
 
-  steps = query.parse(path) catch e {
-    fail Refused { message: "column {e.column} of the path: {e.message}" }
-  }
-
-  found = store.find(book, steps, options.chapter)
+  found = store.find(book, read_path(path), options.chapter)
   if options.count {
     io.write_stdout("{found.sum(((_, matches)) => matches.items.size)}\n")
     return
   }
 
   print_matches(found)
+}
+
+fn read_path(argument: Str) -> query.Query {
+  path = raw_name_bytes(argument).into_text() else fail Refused { message: "the path isn't UTF-8" }
+  query.parse(path) catch e {
+    fail Refused { message: "column {e.column} of the path: {e.message}" }
+  }
 }
 
 fn print_matches(found: [(ChapterName, Entries)]) {
@@ -124,7 +124,10 @@ fn print_matches(found: [(ChapterName, Entries)]) {
 fn print_chapter(chapter: ChapterName, matches: [Entry]) {
   claim if succeeds { io.printed() == chapter_lines(chapter, matches) }
 
-  io.with_stdout(add => for it in matches { add("{chapter}\t{it.start}\t{it.end}\t{it.depth}\n") })
+  name = raw_name_bytes(chapter)
+  io.with_stdout(
+    add => for it in matches { add(concat([name, "\t{it.start}\t{it.end}\t{it.depth}\n"])) }
+  )
 }
 
 spec fn lines_for(found: [(ChapterName, Entries)]) -> [u8] {
@@ -132,7 +135,7 @@ spec fn lines_for(found: [(ChapterName, Entries)]) -> [u8] {
 }
 
 spec fn chapter_lines(chapter: ChapterName, matches: [Entry]) -> [u8] {
-  matches.flat_map(it => "{chapter}\t{it.start}\t{it.end}\t{it.depth}\n".bytes)
+  matches.flat_map(it => raw_name_bytes(chapter) + "\t{it.start}\t{it.end}\t{it.depth}\n".bytes)
 }
 
 fn list(book: Path) {
@@ -140,8 +143,8 @@ fn list(book: Path) {
   io.with_stdout(add => for (name, generation) in chapters { add(summary(name, generation)) })
 }
 
-fn summary(name: ChapterName, generation: Generation) -> Text {
-  "{name}\t{generation.number}\t{generation.element_count}\n"
+fn summary(name: ChapterName, generation: Generation) -> List<u8> {
+  concat([raw_name_bytes(name), "\t{generation.number}\t{generation.element_count}\n"])
 }
 
 fn run(command: Command) {
