@@ -235,6 +235,16 @@ test "a mistyped folder isn't taken for an empty book" with scenarios {
   })
 }
 
+test "a file that's given as the book is refused by every command" with scenarios {
+  book = each("first", "first/below")
+  command = each("load {book} a second", "delete {book} a", "list {book}", "query {book} s")
+  with_tool(() => {
+    ran = run_command(command)
+    expect ran.exit_code == 1 and ran.stdout == "" and ran.stderr.contains("isn't a folder")
+    expect scenarios.read_file("first") == first_draft
+  })
+}
+
 test "a damaged or lost catalog is reported, and never replaced" (is_lost: Bool) with scenarios {
   with_book(() => {
     if is_lost { remove_file("book/catalog") } else { write_file("book/catalog", "") }
