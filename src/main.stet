@@ -148,6 +148,10 @@ fn summary(name: ChapterName, generation: Generation) -> List<u8> {
 }
 
 fn run(command: Command) {
+  claim if fails Refused(_) or fails store.Problem(_) {
+    store.write_index never called and store.commit never called
+  }
+
   match command {
     :load(book, chapter, file) => load(book.path(), chapter, file)
     :delete(book, chapter) => store.delete(book.path(), chapter)
@@ -176,6 +180,6 @@ fn main() -> u8 {
 }
 
 table exit_code(problem: store.Problem) -> u8 {
-  :no_book(_) or :no_chapter(_) => refused_code
-  :damaged(_)                   => storage_code
+  :not_folder(_) or :no_book(_) or :no_chapter(_) => refused_code
+  :damaged(_)                                     => storage_code
 }

@@ -12,11 +12,12 @@ import ./index_file
 import ./tree { Index }
 import ./query { Query }
 
-pub type Problem = no_book(Text) | no_chapter(Text) | damaged(Text)
+pub type Problem = not_folder(Text) | no_book(Text) | no_chapter(Text) | damaged(Text)
 
 Problem is Shown {
   fn text(self) -> LogLine {
     match self {
+      :not_folder(path) => "{path} isn't a folder"
       :no_book(folder) => "nothing has been loaded into {folder}"
       :no_chapter(name) => "there is no chapter {name}"
       :damaged(file) => "{file} is damaged or missing"
@@ -66,10 +67,12 @@ pub fn load(folder: Path, name: ChapterName, index: Index) -> Generation {
     last commit(_, now) returned _ and now.chapters.get(name) == result
   }
 
+  claim if fails Problem(_) { write_index never called and commit never called }
+
   file = index_file.encode(index)
   element_count = index.map((_, list) => list.items.size).sum()
 
-  io.make_folders(folder)
+  io.make_folders(folder) catch io.Error { reason: :not_folder, .. } { fail not_folder(folder) }
   _lock = lock_to_write(folder)
   var book = read_catalog(folder) else start_book(folder)
   generation = book.put(name, element_count, file.directory)
@@ -264,7 +267,13 @@ fn lock_to_write(folder: Path) -> io.Lock {
 
   claim if succeeds { io.sync(folder) returned _ }
 
-  lock = io.lock(lock_path(folder)) catch io.Error { reason: :missing, .. } { fail no_book(folder) }
+  lock = io.lock(lock_path(folder)) catch e {
+    match e.reason {
+      :missing => fail no_book(folder)
+      :not_folder => fail not_folder(folder)
+      else => fail e
+    }
+  }
 
   // The last writer may have been killed after it replaced the catalog, but before it synced the
   // folder. Nothing may be built on that catalog while a power cut could still undo it.
@@ -298,7 +307,9 @@ fn read_catalog(folder: Path) -> Catalog? {
   }
 
   path = catalog_path(folder)
-  contents = io.read(path) catch io.Error { reason: :missing, .. } {
+  contents = io.read(path) catch e {
+    if e.reason is :not_folder { fail not_folder(folder) }
+    if e.reason is not :missing { fail e }
     if not io.exists(folder) or index_numbers(folder).is_empty() { return none }
 
     // An index shows that a catalog has been saved. It's lost, unless a first load has just begun.
@@ -392,6 +403,8 @@ fn index_numbers(folder: Path) -> List<Int> {
     if number >= 1 and name == "{number}.index" { number } else { none }
   })
 }
+
+fn not_folder(path: Path) -> Problem { :not_folder(path.display()) }
 
 fn no_book(folder: Path) -> Problem { :no_book(folder.display()) }
 
