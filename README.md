@@ -46,7 +46,11 @@ million elements loaded in 1.3 s and 430 MB, and a query with two million matche
 
 ## What's proved, and what's tested
 
-**Proved, for every input.** Of the markup:
+**Proved, for every input.** Of every command:
+- It only exits with 0 if it succeeded, with the arguments that it was given.
+- Only `load` loads a chapter and only `delete` deletes one, and just the one that was named.
+
+Of the markup:
 - A chapter that's accepted is indexed as a tree. One element is around all the others, no two spans
   partly overlap, and each depth is one more than that of the nearest element around it. So the
   joins' "parent" is that nearest element.

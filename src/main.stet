@@ -60,6 +60,10 @@ fn load(book: Path, chapter: ChapterName, file: cli.FileOrDash) {
     }
   }
 
+  // It stores nothing but that index, and doesn't succeed without storing it.
+  claim before store.load(_, _, index) { read_markup(file) returned index }
+  claim if succeeds { store.load(book, chapter) returned _ }
+
   generation = store.load(book, chapter, read_markup(file))
   io.write_stdout(summary(chapter, generation))
 }
@@ -152,6 +156,27 @@ fn run(command: Command) {
     store.write_index never called and store.commit never called
   }
 
+  // Each command does its own job and no other, with the arguments that it was given.
+  claim if succeeds {
+    match command {
+      :load(book, chapter, file) => load(book.path(), chapter, file) returned _
+      :delete(book, chapter) => store.delete(book.path(), chapter) returned _
+      :list(book) => list(book.path()) returned _
+      :query(book, path, options) => find(book.path(), path, options) returned _
+    }
+  }
+
+  claim before store.load(folder, name, _) {
+    command is :load(book, chapter, _)
+      and folder == book.path()
+      and name == chapter
+      and store.load never called
+  }
+
+  claim before store.delete(folder, name) {
+    command is :delete(book, chapter) and folder == book.path() and name == chapter
+  }
+
   match command {
     :load(book, chapter, file) => load(book.path(), chapter, file)
     :delete(book, chapter) => store.delete(book.path(), chapter)
@@ -164,6 +189,13 @@ fn main() -> u8 {
   // A request that's refused, or a bad command line, changes nothing.
   claim if result != 0 and result != storage_code {
     store.write_index never called and store.commit never called
+  }
+
+  // It runs the command that was typed, once, and only exits with 0 if that succeeded.
+  claim never uses files except [files.read, run]
+  claim before run(asked) { cli.read<Command> returned asked and run never called }
+  claim if result == 0 {
+    after cli.read<Command> returned _ { run returned _ }
   }
 
   command = cli.read<Command>("chapters") catch e { return cli.report(e) }
