@@ -71,7 +71,8 @@ Of any query:
 - It only takes the lock, which holds loads up, after it has seen the catalog change.
 
 Of loads and deletes:
-- Each takes the writers' lock and syncs the folder before it reads the catalog.
+- Each takes the writers' lock and syncs the folder before it reads the catalog, and still holds
+  that lock whenever it saves a file or removes an index.
 - A load saves no index until the book has a catalog, and only starts a new book if it found neither
   a catalog nor an index file. Telling index files by their names is only tested.
 - A load saves its index to its generation's file before the catalog names it, under a number above
@@ -95,7 +96,7 @@ list that's read is in order. A checksum has 32 bits, so it catches accidents, a
 - That valid commands succeed, the other exit codes, and what `load` and `list` print.
 - That different generations and the catalog have different file names, and that old files do go.
 - That damage is noticed, with every flipped bit and cut of small files, and with failing reads.
-- That a lock is held for as long as it's needed, with two and three commands at once, and with a
-  query that loads try to overtake twice.
+- That two and three commands at once act as if they took turns, and that a query holds the lock for
+  the whole of its second try.
 - That those saves really leave the old generation or the new one, and lose no finished load: under
   simulated kills, power cuts and disk errors, a power cut after a kill, and real kills.

@@ -11,8 +11,8 @@ import ./query
 import ./store
 
 // An index file is only removed once a catalog that doesn't name it has been saved.
-claim before store.remove_index(folder, number) {
-  last store.commit(to, book) returned _ and to == folder and not book.uses_number(number)
+claim before store.remove_index(folder, number, _) {
+  last store.commit(to, book, _) returned _ and to == folder and not book.uses_number(number)
 }
 
 // There's no other way to change a book.

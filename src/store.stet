@@ -3,7 +3,8 @@
 // An index file never changes once the catalog names it, and nothing reads it before then. So the
 // one step that changes what anyone sees is the atomic replacement of the catalog.
 //
-// Writers take turns by locking the folder. Readers seldom need the lock (see `find`).
+// Writers take turns by locking the folder. Each function that writes borrows that lock, so it
+// can't have been let go. Readers seldom need it (see `find`).
 import file_changes
 import io
 import ./catalog { Catalog, ChapterName, Generation }
@@ -30,30 +31,31 @@ pub fn load(folder: Path, name: ChapterName, index: Index) -> Generation {
   proved require tree.is_tree(index)  // The joins' answers only mean something in a tree.
 
   // It builds on this book's catalog as it is once it has the lock, and writes only to this book.
+  claim io.lock.calls.size <= 1
   claim before read_catalog(from) { from == folder and lock_to_write(folder) returned _ }
-  claim before write_index(to, _, _) { to == folder }
-  claim before commit(to, _) { to == folder }
+  claim before write_index(to, _, _, _) { to == folder }
+  claim before commit(to, _, _) { to == folder }
 
   // The index is saved before the catalog names it, and never over a chapter's current one.
-  claim before write_index(_, number, _) {
+  claim before write_index(_, number, _, _) {
     last read_catalog returned found and (found is not some(was) or not was.uses_number(number))
   }
 
   // No index is saved before there's a catalog, so a kill can't make the catalog look lost.
-  claim before write_index(_, _, _) { last read_catalog returned some(_) or commit returned _ }
+  claim before write_index(_, _, _, _) { last read_catalog returned some(_) or commit returned _ }
 
   // The file that the catalog names holds this index, at the place where the catalog says to look.
-  claim before commit(_, now) {
+  claim before commit(_, now, _) {
     if not starts_book(now) {
       now.chapters.get(name) is some(added)
-        and last write_index(_, number, contents) returned _
+        and last write_index(_, number, contents, _) returned _
         and number == added.number
         and index_file.stores(contents, added.directory, index)
     }
   }
 
   // Every other chapter stays as it was, and the number is one that no commit has had.
-  claim before commit(_, now) {
+  claim before commit(_, now, _) {
     if not starts_book(now) {
       last read_catalog returned found
         and now.differs_only_in(name, found else Catalog())
@@ -64,7 +66,7 @@ pub fn load(folder: Path, name: ChapterName, index: Index) -> Generation {
 
   // A load only finishes once a catalog with its generation has been saved.
   claim if succeeds {
-    last commit(_, now) returned _ and now.chapters.get(name) == result
+    last commit(_, now, _) returned _ and now.chapters.get(name) == result
   }
 
   claim if fails Problem(_) { write_index never called and commit never called }
@@ -73,19 +75,19 @@ pub fn load(folder: Path, name: ChapterName, index: Index) -> Generation {
   element_count = index.map((_, list) => list.items.size).sum()
 
   io.make_folders(folder) catch io.Error { reason: :not_folder, .. } { fail not_folder(folder) }
-  _lock = lock_to_write(folder)
-  var book = read_catalog(folder) else start_book(folder)
+  lock = lock_to_write(folder)
+  var book = read_catalog(folder) else start_book(folder, lock)
   generation = book.put(name, element_count, file.directory)
-  write_index(folder, generation.number, file.contents)
-  commit(folder, book)
-  clean_up(folder, book)
+  write_index(folder, generation.number, file.contents, lock)
+  commit(folder, book, lock)
+  clean_up(folder, book, lock)
   generation
 }
 
 // A book has a catalog before its first index, so an index without one is always a sign of damage.
-fn start_book(folder: Path) -> Catalog {
+fn start_book(folder: Path, lock: io.Lock) -> Catalog {
   book = Catalog()
-  commit(folder, book)
+  commit(folder, book, lock)
   book
 }
 
@@ -96,25 +98,26 @@ spec fn starts_book(book: Catalog) -> Bool {
 
 pub fn delete(folder: Path, name: ChapterName) {
   // It builds on this book's catalog as it is once it has the lock, and writes only to this book.
+  claim io.lock.calls.size <= 1
   claim before read_catalog(from) { from == folder and lock_to_write(folder) returned _ }
-  claim before commit(to, _) { to == folder }
+  claim before commit(to, _, _) { to == folder }
 
   // Every other chapter stays as it was, and the deleted one's number isn't freed.
-  claim before commit(_, now) {
+  claim before commit(_, now, _) {
     last read_catalog returned some(was)
       and now.differs_only_in(name, was)
       and now.last_number == was.last_number
   }
 
   claim if succeeds {
-    last commit(_, now) returned _ and not now.chapters.has(name)
+    last commit(_, now, _) returned _ and not now.chapters.has(name)
   }
 
-  _lock = lock_to_write(folder)
+  lock = lock_to_write(folder)
   var book = read_existing_catalog(folder)
   if not book.remove(name) { fail Problem.no_chapter(name) }
-  commit(folder, book)
-  clean_up(folder, book)
+  commit(folder, book, lock)
+  clean_up(folder, book, lock)
 }
 
 pub fn list(folder: Path) -> List<(ChapterName, Generation)> {
@@ -327,7 +330,7 @@ fn read_index(folder: Path, generation: Generation, names: [Text]) -> Index {
   }
 }
 
-fn write_index(folder: Path, number: Int, contents: [u8]) {
+fn write_index(folder: Path, number: Int, contents: [u8], _lock: io.Lock) {
   claim if succeeds {
     io.save(index_path(folder, number), contents, true) returned _
   }
@@ -339,7 +342,7 @@ fn write_index(folder: Path, number: Int, contents: [u8]) {
   io.save(index_path(folder, number), contents)
 }
 
-fn commit(folder: Path, book: Catalog) {
+fn commit(folder: Path, book: Catalog, _lock: io.Lock) {
   claim if succeeds { io.save(durable: true) returned _ }
   claim before io.save(path, contents, _) {
     path == catalog_path(folder) and catalog.decode(contents) == book
@@ -352,7 +355,7 @@ fn commit(folder: Path, book: Catalog) {
 
 // Removes old generations, and whatever killed writers have left. The change has been committed by
 // now, so a failure here is only a warning, and the next writer tries again.
-fn clean_up(folder: Path, book: Catalog) {
+fn clean_up(folder: Path, book: Catalog, lock: io.Lock) {
   // Whatever fails, it tries to remove everything else.
   claim file_changes.remove_temps(folder) called and index_numbers(folder) called
   claim after index_numbers(_) returned numbers {
@@ -361,12 +364,12 @@ fn clean_up(folder: Path, book: Catalog) {
     }
   }
 
-  remove_unused_indexes(folder, book) catch e { warn_of_leftovers(e) }
+  remove_unused_indexes(folder, book, lock) catch e { warn_of_leftovers(e) }
   _ = file_changes.remove_temps(folder) catch e { warn_of_leftovers(e) }
   io.sync(folder) catch e { warn_of_leftovers(e) }  // One sync covers all the removals.
 }
 
-fn remove_unused_indexes(folder: Path, book: Catalog) {
+fn remove_unused_indexes(folder: Path, book: Catalog, lock: io.Lock) {
   in_use = book.numbers_in_use()
   numbers = index_numbers(folder)
   for at, number in numbers {
@@ -375,14 +378,14 @@ fn remove_unused_indexes(folder: Path, book: Catalog) {
     }
 
     if not in_use.has(number) {
-      remove_index(folder, number) catch e { warn_of_leftovers(e) }
+      remove_index(folder, number, lock) catch e { warn_of_leftovers(e) }
     }
   }
 }
 
 fn warn_of_leftovers(error: io.Error) { Log.line("chapters: couldn't clean up: {error}") }
 
-fn remove_index(folder: Path, number: Int) {
+fn remove_index(folder: Path, number: Int, _lock: io.Lock) {
   claim before io.remove(path, _) { path == index_path(folder, number) }
   claim never uses files except [io.remove]
 
