@@ -76,7 +76,8 @@ Of loads and deletes:
 - A load saves no index until the book has a catalog, and only starts a new book if it found neither
   a catalog nor an index file. Telling index files by their names is only tested.
 - A load saves its index to its generation's file before the catalog names it, under a number above
-  any that the catalog has given out. Those bytes hold every list of the index.
+  any that the catalog has given out. Those bytes hold every list of the index, and it saves no
+  other index. Every save is a durable one.
 - Each only succeeds, and a load is only reported, once a durable save to the catalog's file has
   returned. Those bytes read back as a catalog with the change, and every other chapter as it was.
 - An index file is only removed once a catalog without its number has been saved. A cleanup tries to

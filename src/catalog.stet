@@ -92,6 +92,12 @@ pub fn Catalog.encode(self) -> List<u8> {
 
 // Returns none if the file is damaged, or isn't a catalog.
 pub fn decode(contents: [u8]) -> Catalog? {
+  claim if result is not none {
+    body_start = signature.size + 4
+    body_start <= contents.size
+      and contents.le32(signature.size) == crc.crc32c_of(0, contents[body_start..])
+  }
+
   rest = try contents.strip_prefix(signature)
   checksum = try rest.le32(0)
   body = rest[4..]

@@ -37,6 +37,7 @@ pub fn load(folder: Path, name: ChapterName, index: Index) -> Generation {
   claim before commit(to, _, _) { to == folder }
 
   // The index is saved before the catalog names it, and never over a chapter's current one.
+  claim write_index.calls.size <= 1
   claim before write_index(_, number, _, _) {
     last read_catalog returned found and (found is not some(was) or not was.uses_number(number))
   }
@@ -344,8 +345,8 @@ fn write_index(folder: Path, number: Int, contents: [u8], _lock: io.Lock) {
 
 fn commit(folder: Path, book: Catalog, _lock: io.Lock) {
   claim if succeeds { io.save(durable: true) returned _ }
-  claim before io.save(path, contents, _) {
-    path == catalog_path(folder) and catalog.decode(contents) == book
+  claim before io.save(path, contents, is_durable) {
+    is_durable and path == catalog_path(folder) and catalog.decode(contents) == book
   }
 
   claim never uses files except [io.save]
