@@ -1,4 +1,5 @@
 // These tests run the real main on a simulated machine.
+import codec
 import sim
 import tasks
 import server/scenarios {
@@ -112,6 +113,42 @@ test "offsets count every byte of the file, from its byte-order mark on" with sc
     _ = output("load book a marked")
     _ = output("load book b -", input: text)
     expect output("query book n") == "a\t10\t14\t1\nb\t10\t14\t1\n"
+  })
+}
+
+test "a chapter may have every kind of markup" with scenarios {
+  text = """
+    <?xml version="1.0"?>
+    <!-- <db:note/> -->
+    <章 id="one" title = 'A "long" day'>
+      Fish &amp; chips<![CDATA[<db:note>]]><?page 2?><db:note></db:note >
+      <db:note />
+    </章>
+    """
+  with_tool(() => {
+    expect output("load book a -", input: text) == "a\t1\t3\n"
+    expect output("query book /章/db:note --count") == "2\n"
+  })
+}
+
+// The first version saved these, in hex here, for the second draft as chapter a.
+const saved_catalog: List<Text> = [
+  "6368617074657220636174616c6f6720310a2b8ebe04827f107a46016241618319244833766b8387",
+  "ab02c7fcfa1ba42efc5e182d18350401",
+]
+
+const saved_index: List<Text> = [
+  "81f609a103241f9f60f46116000081f609a103241f9f60f46112010381f609a203241f9f60f4610a",
+  "02060e020a81ceb76641738387ab02c7fcfa1b12b8e2b3000e41748387ab02c7fcfa1b8b77ce2d0e",
+  "0e416e8387ab02c7fcfa1bd382ed84181c11",
+]
+
+test "a book that an earlier version saved can be read and added to" with scenarios {
+  with_tool(() => {
+    write_file("book/catalog", codec.from_hex(saved_catalog.join("")) else panic("it's hex"))
+    write_file("book/1.index", codec.from_hex(saved_index.join("")) else panic("it's hex"))
+    expect output("load book b first") == "b\t2\t5\n"
+    expect output("query book s/t/n") == "a\t6\t10\t2\na\t10\t14\t2\nb\t9\t13\t3\n"
   })
 }
 

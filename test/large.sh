@@ -30,5 +30,9 @@ expect_equal "$(count names/n123456)" 1
 expect_equal "$(wc -l < notes | tr -d ' ')" 500000
 cut -f 2 notes | sort -c -n -u
 
+# A reader that stops early ends the query as it would any other tool.
+{ "$PROGRAM" query book note || echo $? > code; } | head -n 1 > /dev/null
+expect_equal "$(cat code)" 141
+
 "$PROGRAM" delete book deep
 expect_equal "$(count s)" 0
