@@ -5,6 +5,9 @@
   chapters. They come in the byte order of their names, so `02` is before `10`, but `2` is after it.
 - **May a chapter have several outermost elements?** The spec leaves the markup open. Here it has
   exactly one, so that input which was cut short is always refused, and never loaded as a chapter.
+- **Does seeing a generation count as its load being reported?** Here only the load's own line or
+  exit code does. If it's killed just as it commits, `list` and `query` may show the new generation,
+  and a power cut may still bring the whole old one back. Readers would have to sync to prevent that.
 
 ## Rules that must always hold
 1. A query gives me every element that matches its path, and no other.

@@ -26,10 +26,12 @@ The outermost element has depth 0. Chapters come in the order of their names.
 
 The exit code is 1 if the request was refused and nothing changed, 2 for a bad command line, and 3
 for a damaged book or a failure of the disk or the output. After a 3, a change has happened wholly
-or not at all, and it's safe to try again.
+or not at all, and it's safe to try again. A list of chapters or matches whose reader has gone, as
+after `| head`, ends quietly with 141.
 
-**Markup** is a subset of XML, in UTF-8: one outermost element, with `<a>…</a>` and `<a/>` nested in
-it. Text, attributes, comments, CDATA and `<?…?>` are passed over. A DOCTYPE is refused.
+**Markup** is like XML, in UTF-8: one outermost element, with `<a>…</a>` and `<a/>` nested in it. Text,
+attributes, comments, CDATA and `<?…?>` are passed over, so some things that XML forbids are
+accepted, such as a bare `&` or a repeated attribute. A DOCTYPE is refused.
 
 **Paths** are names with `/` (child) or `//` (at any depth below) between them, and find the elements
 with the last name. A path starts anywhere, unless it begins with one `/`, for the outermost element.
@@ -47,7 +49,7 @@ million elements loaded in 1.3 s and 430 MB, and a query with two million matche
 ## What's proved, and what's tested
 
 **Proved, for every input.** Of every command:
-- It only exits with 0 if it succeeded, with the arguments that it was given.
+- Apart from `--help`, it only exits with 0 if it succeeded, with the arguments that it was given.
 - Only `load` loads a chapter and only `delete` deletes one, and just the one that was named.
 
 Of the markup:
@@ -97,7 +99,7 @@ list that's read is in order. A checksum has 32 bits, so it catches accidents, a
 - That valid commands succeed, the other exit codes, and what `load` and `list` print.
 - That different generations and the catalog have different file names, and that old files do go.
 - That damage is noticed, with every flipped bit and cut of small files, and with failing reads.
-- That two and three commands at once act as if they took turns, and that a query holds the lock for
-  the whole of its second try.
+- That two commands at once act as if they took turns, that three at once lose no load, that a book
+  being started isn't called damaged, and that a query holds the lock throughout its second try.
 - That those saves really leave the old generation or the new one, and lose no finished load: under
   simulated kills, power cuts and disk errors, a power cut after a kill, and real kills.

@@ -1,4 +1,4 @@
-// Reads a chapter's markup, which is a subset of XML, and lists where each element is.
+// Reads a chapter's markup, which is like XML, and lists where each element is.
 import scan
 import ./outline { OpenElement, Outline }
 import ./tree { Index }
