@@ -1,26 +1,32 @@
 # Notes
 
 ## Open questions about the spec
-- **Which chapter comes first?** The spec gives document order within a chapter, and no order among
-  chapters. They come in the byte order of their names, so `02` is before `10`, but `2` is after it.
-- **May a chapter have several outermost elements?** The spec leaves the markup open. Here it has
-  exactly one, so that input which was cut short is always refused, and never loaded as a chapter.
-- **Does seeing a generation count as its load being reported?** Here only the load's own line or
-  exit code does. If it's killed just as it commits, `list` and `query` may show the new generation,
-  and a power cut may still bring the whole old one back. Readers would have to sync to prevent that.
+None.
 
 ## Rules that must always hold
 1. A query gives me every element that matches its path, and no other.
 2. Each match comes once, in document order, even when elements of one name nest.
 3. Whenever the program is killed, I see a chapter's whole old generation or its whole new one.
-4. A load that was reported as finished is never lost, even if others run at the same time.
+4. A load that was reported as finished is never lost, even if others run at the same time. Only the
+   load's own line or exit code counts as its report.
 5. Loading or deleting one chapter leaves the others alone, and a refused load changes nothing.
 6. If a file is damaged, I'm told so, and never given a wrong answer.
+7. Each chapter comes once, in the one order below, in both `list` and `query`, whatever order I
+   loaded them in.
+8. Two different names are never taken for one chapter, even if their numbers are equal.
+9. A chapter has exactly one outermost element, so a file that was cut short before that element's
+   end is always refused.
 
 ## Other rules that a user would notice
+- Chapters are ordered by the bytes of their names, as `list` prints them, read as pieces: a whole run
+  of digits is a number, and any other byte is a piece by itself. From the left, two numbers go by
+  their values, however long, and any other two pieces by their first bytes. A name that runs out
+  comes first. If all the pieces tie, as in `07` and `7`, the byte order of the whole names decides.
+- `list` and `query` don't sync. If a load is killed just as it commits, they may show its generation,
+  and a power cut may still bring the whole old one back.
 - A chapter's name can't be empty or have ASCII control characters. It needn't be UTF-8, and is
-  printed as it was given. A path has to be UTF-8. Names of chapters and elements are compared byte
-  for byte, so case matters.
+  printed as it was given. A path has to be UTF-8. Names of chapters and elements are matched byte
+  for byte, so case matters, and `07` and `7` are two chapters.
 - An element's name starts with a letter, `_` or a character outside ASCII that isn't a space, and may
   go on with digits, `-`, `.` and `:`. Entities aren't expanded, and a `<` in text has to be written
   `&lt;`.
