@@ -88,3 +88,36 @@ fn Chapter.is_at_end_of(self, hops: [Hop], element: Element) -> Bool {
 
   false
 }
+
+// Digits, the bytes on either side of them, and one that's never in UTF-8.
+pub table Symbol | byte: u8 {
+  zero           | '0'
+  one            | '1'
+  nine           | '9'
+  slash          | '/'
+  colon          | ':'
+  stray          | 0xff
+}
+
+// Two of these together still have no number that's too large for an Int.
+pub type Spelling = List<Symbol> where 1 <= it.size <= 6
+
+pub fn write_name(spelling: Spelling) -> List<u8> { spelling.map(symbol => symbol.byte) }
+
+// Returns what to sort a chapter's name by: its pieces, and then its bytes. A number is the piece
+// ('0', its value), since any digit compares in the same way with a byte that isn't one.
+pub fn place_of(name: [u8]) -> (List<(u8, Int)>, List<u8>) {
+  var pieces = List<(u8, Int)>()
+  for at, byte in name {
+    if not byte.is_digit() {
+      pieces.push((byte, 0))
+      continue
+    }
+
+    if at == 0 or not name[at - 1].is_digit() { pieces.push(('0', 0)) }
+    edit number = pieces[pieces.size - 1]
+    number.1 = number.1 * 10 + Int(byte - '0')
+  }
+
+  (pieces, copy name)
+}
