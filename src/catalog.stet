@@ -1,10 +1,12 @@
 // The catalog says which generation is each chapter's current one.
 import bytes { Bytes }
 import crc
+import system { raw_name_bytes }
 import ./index_file { Block }
+import ./name_order
 
 // Names are printed as a column of a line, so they can't hold tabs or line breaks. A name is an
-// argument's text, and `system.raw_name_bytes` gives back the bytes that were typed.
+// argument's text, and `raw_name_bytes` gives back the bytes that were typed.
 pub type ChapterName = Text
   where not it.is_empty() and it.bytes.all(byte => byte >= ' ' and byte != 0x7f),
     "can't be empty or have control characters"
@@ -60,7 +62,22 @@ pub fn Catalog.numbers_in_use(self) -> Set<Int> {
 pub fn Catalog.in_order(self) -> List<(ChapterName, Generation)> {
   claim @is_listed_by(result)
 
-  @chapters.map((name, generation) => (name, generation)).sorted_by(chapter => chapter.0[..])
+  var chapters = @chapters.map((name, generation) => (name, generation))
+  chapters.sort_with((a, b) => is_before(a.0, b.0))
+  chapters
+}
+
+fn is_before(a: ChapterName, b: ChapterName) -> Bool {
+  left = raw_name_bytes(a)
+  right = raw_name_bytes(b)
+  if left == right { a < b } else { name_order.is_before(left, right) }
+}
+
+// Names go by the bytes that are printed. No two arguments have the same bytes and different texts,
+// but the type allows that, so the texts break such a tie.
+pub spec fn precedes(a: ChapterName, b: ChapterName) -> Bool {
+  name_order.precedes(raw_name_bytes(a), raw_name_bytes(b))
+    or (raw_name_bytes(a) == raw_name_bytes(b) and a < b)
 }
 
 // Every chapter is there once, with its current generation, in the order of their names.
@@ -69,7 +86,7 @@ pub spec fn Catalog.is_listed_by(self, listed: [(ChapterName, Generation)]) -> B
     and (every name, _ in @chapters {
       any chapter in listed { chapter.0 == name }
     })
-    and every i in 1..listed.size { listed[i - 1].0 < listed[i].0 }
+    and every i in 1..listed.size { precedes(listed[i - 1].0, listed[i].0) }
 }
 
 pub spec fn Catalog.uses_number(self, number: Int) -> Bool {

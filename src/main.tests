@@ -106,6 +106,37 @@ test "each of many chapters is answered from its own lists" with scenarios {
   })
 }
 
+test "chapters come in the order of their numbers, in both list and query" with scenarios {
+  with_tool(() => {
+    expect output("load book 10 -", input: "<c><n/></c>") == "10\t1\t2\n"
+    expect output("load book 2.10 -", input: "<c> <n/></c>") == "2.10\t2\t2\n"
+    expect output("load book 18446744073709551616 -", input: "<n/>")
+      == "18446744073709551616\t3\t1\n"
+    expect output("load book 02.10 -", input: "<c><n><n/></n></c>") == "02.10\t4\t3\n"
+    expect output("load book 2.9 -", input: "<c><t><n/></t></c>") == "2.9\t5\t3\n"
+    expect output("load book 2 -", input: "<c/>") == "2\t6\t1\n"
+    expect output("list book")
+      == "2\t6\t1\n2.9\t5\t3\n02.10\t4\t3\n2.10\t2\t2\n10\t1\t2\n18446744073709551616\t3\t1\n"
+    expect output("query book n")
+      == "2.9\t6\t10\t2\n02.10\t3\t14\t1\n02.10\t6\t10\t2\n2.10\t4\t8\t1\n10\t3\t7\t1\n"
+        + "18446744073709551616\t0\t4\t0\n"
+  })
+}
+
+test "names with equal numbers are different chapters to every command" with scenarios {
+  with_tool(() => {
+    _ = output("load book 7 first")
+    _ = output("load book 07 second")
+    expect output("list book") == "07\t2\t4\n7\t1\t5\n"
+    expect output("query book /s --chapter 7") == "7\t0\t29\t0\n"
+    expect output("query book /s --chapter 07") == "07\t0\t22\t0\n"
+    expect run_command("query book s --chapter 007") == failure(1, "there is no chapter 007")
+    expect run_command("delete book 007") == failure(1, "there is no chapter 007")
+    _ = output("delete book 07")
+    expect output("list book") == "7\t1\t5\n"
+  })
+}
+
 test "offsets count every byte of the file, from its byte-order mark on" with scenarios {
   text = "\u{feff}<s>\r\né<n/></s>"
   with_tool(() => {

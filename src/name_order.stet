@@ -4,7 +4,40 @@ const digits = ascii_set("0123456789")
 
 type Order = earlier | tied | later
 
+// The rule, which claims use. The pieces decide, and if they all tie, the bytes do.
+pub spec fn precedes(a: [u8], b: [u8]) -> Bool {
+  order_of_pieces(a, b) == :earlier or (order_of_pieces(a, b) == :tied and a.less(b))
+}
+
+spec fn order_of_pieces(a: [u8], b: [u8]) -> Order {
+  decreases a.size
+
+  if a.is_empty() or b.is_empty() { return order_of(a.size, b.size) }
+  left = first_piece(a)
+  right = first_piece(b)
+  order = if digits.has(left[0]) and digits.has(right[0]) {
+    order_of(value_of_digits(left, 10), value_of_digits(right, 10))
+  } else {
+    order_of(left[0], right[0])
+  }
+
+  if order == :tied { order_of_pieces(a[left.size..], b[right.size..]) } else { order }
+}
+
+// A piece is a whole run of digits, or any other byte.
+spec fn first_piece(name: [u8]) -> [u8] {
+  require not name.is_empty()
+
+  if digits.has(name[0]) { name[..name.skip(0, digits)] } else { name[..1] }
+}
+
+spec fn order_of(a: Int, b: Int) -> Order {
+  if a < b { :earlier } else if a > b { :later } else { :tied }
+}
+
 pub fn is_before(a: [u8], b: [u8]) -> Bool {
+  claim result == precedes(a, b)
+
   match compare_pieces(a, b) {
     :earlier => true
     :tied => a < b

@@ -231,7 +231,7 @@ fn chosen_chapters(book: Catalog, only: ChapterName?) -> List<(ChapterName, Gene
 spec fn has_chapters(found: [(ChapterName, Entries)], book: Catalog, only: ChapterName?) -> Bool {
   if only is some(name) { return found.size == 1 and found[0].0 == name }
   has_all = every name, _ in book.chapters { found.any(chapter => chapter.0 == name) }
-  has_all and every i in 1..found.size { found[i - 1].0 < found[i].0 }
+  has_all and every i in 1..found.size { catalog.precedes(found[i - 1].0, found[i].0) }
 }
 
 // Each chapter's answer is from the generation that the catalog gives it.

@@ -36,3 +36,11 @@ expect_equal "$(cat code)" 141
 
 "$PROGRAM" delete book deep
 expect_equal "$(count s)" 0
+
+# Names are numbers about as long as an argument can be, and only their last digits differ.
+long=$(yes 9 | head -n 100000 | tr -d '\n')
+for ending in $(seq 24 | sort); do
+  echo '<s/>' | "$PROGRAM" load numbered "$long$ending" - > /dev/null
+done
+expect_equal "$("$PROGRAM" list numbered | cut -f 1 | cut -c 100001-)" "$(seq 24)"
+expect_equal "$("$PROGRAM" query numbered s | cut -f 1 | cut -c 100001-)" "$(seq 24)"

@@ -52,6 +52,15 @@ for name in "$latin_1" "$escape"; do
   rm -r names
 done
 
+# They're in the order of those bytes too. Escaped, the Latin-1 names would come last.
+for name in "$escape" "${latin_1}10" "${latin_1}2"; do
+  echo '<a/>' | expect_exit 0 "$PROGRAM" load names "$name" -
+done
+expect_exit 0 "$PROGRAM" list names
+expect_output "${latin_1}2\t3\t1\n${latin_1}10\t2\t1\n$escape\t1\t1\n"
+expect_exit 0 "$PROGRAM" query names a
+expect_output "${latin_1}2\t0\t4\t0\n${latin_1}10\t0\t4\t0\n$escape\t0\t4\t0\n"
+
 # A query doesn't wait for the writers' lock.
 expect_exit 0 flock shelf/book timeout 20 "$PROGRAM" query shelf/book note
 
