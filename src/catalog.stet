@@ -61,15 +61,20 @@ pub fn Catalog.numbers_in_use(self) -> Set<Int> {
 // Returns the chapters in the order of their names.
 pub fn Catalog.in_order(self) -> List<(ChapterName, Generation)> {
   claim @is_listed_by(result)
+  claim result.size == @chapters.size  // Whatever the order is, it neither merges nor repeats any.
 
   var chapters = @chapters.map((name, generation) => (name, generation))
+  prove is_strict_weak_order(chapters, (a, b) => precedes(a.0, b.0))
   chapters.sort_with((a, b) => is_before(a.0, b.0))
   chapters
 }
 
 fn is_before(a: ChapterName, b: ChapterName) -> Bool {
+  claim result == precedes(a, b)
+
   left = raw_name_bytes(a)
   right = raw_name_bytes(b)
+  proof name_order.is_total_order(left, right, left)
   if left == right { a < b } else { name_order.is_before(left, right) }
 }
 
@@ -78,6 +83,18 @@ fn is_before(a: ChapterName, b: ChapterName) -> Bool {
 pub spec fn precedes(a: ChapterName, b: ChapterName) -> Bool {
   name_order.precedes(raw_name_bytes(a), raw_name_bytes(b))
     or (raw_name_bytes(a) == raw_name_bytes(b) and a < b)
+}
+
+// Of two different names, exactly one comes first, so the order of loading can't show.
+pub proof fn is_total_order(a: ChapterName, b: ChapterName, c: ChapterName) {
+  about precedes(a, b), precedes(b, c)
+  claim not (precedes(a, b) and precedes(b, a))
+  claim precedes(a, b) or precedes(b, a) or a == b
+  claim if precedes(a, c) { precedes(a, b) or precedes(b, c) }
+
+  name_order.is_total_order(raw_name_bytes(a), raw_name_bytes(b), raw_name_bytes(c))
+  name_order.is_total_order(raw_name_bytes(b), raw_name_bytes(c), raw_name_bytes(a))
+  name_order.is_total_order(raw_name_bytes(c), raw_name_bytes(a), raw_name_bytes(b))
 }
 
 // Every chapter is there once, with its current generation, in the order of their names.
