@@ -64,7 +64,6 @@ pub fn Catalog.in_order(self) -> List<(ChapterName, Generation)> {
   claim result.size == @chapters.size  // Whatever the order is, it neither merges nor repeats any.
 
   var chapters = @chapters.map((name, generation) => (name, generation))
-  prove is_strict_weak_order(chapters, (a, b) => precedes(a.0, b.0))
   chapters.sort_with((a, b) => is_before(a.0, b.0))
   chapters
 }

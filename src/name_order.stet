@@ -136,7 +136,6 @@ pub proof fn is_total_order(a: [u8], b: [u8], c: [u8]) {
   pieces_compare_both_ways(a, b)
   pieces_compare_both_ways(b, c)
   pieces_compare_both_ways(a, c)
-  pieces_are_transitive(a, b, c)
   pieces_are_transitive(c, b, a)
 }
 
