@@ -22,7 +22,18 @@ Build it with `stet build -o chapters`. Then:
 | `delete BOOK CHAPTER` | Deletes a chapter | nothing |
 
 Start and end are byte offsets in the loaded file, from the element's `<` to just past its last `>`.
-The outermost element has depth 0. Chapters come in the order of their names.
+The outermost element has depth 0.
+
+**Chapters** come in the same order in `list` and `query`, with `2` before `10`:
+- A name's bytes, as `list` prints them, are read as pieces. A whole run of the digits `0` to `9` is
+  one piece, a number. Every other byte is a piece by itself, even a dot or a dash.
+- Pieces are compared from the left. Two numbers go by their values, however long they are, and any
+  other two pieces by their first bytes. A name that runs out of pieces comes first.
+- If all the pieces tie, the byte order of the whole names decides. `07` and `7` are two chapters.
+
+So these are in order: `2`, `2.9`, `2.10`, `2a`, `07`, `7`, `10`, `Index`, `ch2`, `ch10`, `cha`.
+The order comes from the names alone. `preface` and Roman numerals are just letters, so a preface
+needs a name such as `0-preface`.
 
 The exit code is 1 if the request was refused and nothing changed, 2 for a bad command line, and 3
 for a damaged book or a failure of the disk or the output. After a 3, a change has happened wholly
@@ -57,9 +68,14 @@ Of the markup:
   partly overlap, and each depth is one more than that of the nearest element around it. So the
   joins' "parent" is that nearest element.
 
+Of the order of chapters:
+- Names are compared by the rule above, for any bytes and numbers of any length. Of two different
+  names exactly one comes first, and no three go round in a circle, so a book has just one order.
+- `list` gets each of the catalog's chapters once, in that order. Printing them is only tested.
+
 Of a query that succeeds:
 - It reads the chapters from one catalog, and answers for the one that was asked for, or else for
-  each of them once, in the order of their names.
+  each of them once, in that same order.
 - If a chapter's file holds what its load saved, the answer has exactly the elements of that index
   that match the path's steps, each once and in document order.
 - It prints that whole answer, or its count, and nothing else.
