@@ -4,9 +4,10 @@
 None.
 
 ## Rules that must always hold
-1. A query gives me every element that matches its path, and no other.
+1. A query gives me every element that meets its path and all its conditions, and no other.
 2. Each match comes once, in document order, even when elements of one name nest.
-3. Whenever the program is killed, I see a chapter's whole old generation or its whole new one.
+3. Whenever the program is killed, I see a chapter's whole old generation or its whole new one. Its
+   elements and its attributes are always from the same one.
 4. A load that was reported as finished is never lost, even if others run at the same time. Only the
    load's own line or exit code counts as its report.
 5. Loading or deleting one chapter leaves the others alone, and a refused load changes nothing.
@@ -16,6 +17,9 @@ None.
 8. Two different names are never taken for one chapter, even if their numbers are equal.
 9. A chapter has exactly one outermost element, so a file that was cut short before that element's
    end is always refused.
+10. For any path P and condition C, `P[C]` and `P[not(C)]` between them give me each match of P
+    exactly once.
+11. An attribute that's damaged, or was never kept, is never taken for one that's absent.
 
 ## Other rules that a user would notice
 - Chapters are ordered by the bytes of their names, as `list` prints them, read as pieces: a whole run
@@ -28,8 +32,15 @@ None.
   printed as it was given. A path has to be UTF-8. Names of chapters and elements are matched byte
   for byte, so case matters, and `07` and `7` are two chapters.
 - An element's name starts with a letter, `_` or a character outside ASCII that isn't a space, and may
-  go on with digits, `-`, `.` and `:`. Entities aren't expanded, and a `<` in text has to be written
-  `&lt;`.
+  go on with digits, `-`, `.` and `:`. So does an attribute's. Entities are only expanded in an
+  attribute's value, and a `<` in text or in a value has to be written `&lt;`.
+- A reference such as `&#xE9;` needs its small `x` and its `;`, as in XML, and may have any number of
+  leading zeros. One to a tab or a line break gives that character, and not a space.
+- The column of a refused path counts characters from the path's start, even past a line break in
+  quotes. For a path that's too deep, it's the column of the 101st `[` or `not(`.
+- A path with an attribute condition is refused if a chapter that it covers was loaded before
+  attributes were kept, even if that chapter has none of the path's elements. Each such chapter is
+  named on a line of its own, in the order of chapters.
 - Generations are numbered across the whole book, and a finished load's number is never used again.
 - A load makes the book's folder. Other commands refuse a folder that nothing has been loaded into.
   Every command refuses a file in place of the folder.
