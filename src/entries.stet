@@ -92,6 +92,63 @@ pub fn Entries.children_of(self, outer: Entries) -> Entries {
   Entries { items: found }
 }
 
+// Says, for each entry, whether it has a descendant in `inner`. This is `descendants_of` in a
+// mirror: of the inner entries that start after a candidate, only the one that ends first matters.
+pub fn Entries.have_descendant_in(self, inner: Entries) -> List<Bool> {
+  claim result.size == @items.size
+  claim every at, outer in @items { result[at] == inner.items.any(it => is_ancestor(outer, it)) }
+
+  var verdicts = List.filled(@items.size, false), left = inner.items.size, nearest_end: Size? = none
+  for at, outer in reverse @items {
+    while left > 0 and inner.items[left - 1].start > outer.start {
+      left -= 1
+      next = inner.items[left]
+      nearest_end = min(nearest_end else next.end, next.end)
+    }
+
+    verdicts[at] = nearest_end is some(end) and end <= outer.end
+  }
+
+  verdicts
+}
+
+// Says, for each entry, whether it has a child in `inner`, by keeping the nearest end for each
+// depth.
+pub fn Entries.have_child_in(self, inner: Entries) -> List<Bool> {
+  claim result.size == @items.size
+  claim every at, outer in @items { result[at] == inner.items.any(it => is_parent(outer, it)) }
+
+  var verdicts = List.filled(@items.size, false), left = inner.items.size
+  var nearest_ends = Map<Int, Size>()
+  for at, outer in reverse @items {
+    while left > 0 and inner.items[left - 1].start > outer.start {
+      left -= 1
+      next = inner.items[left]
+      edit nearest_end = nearest_ends.get_or_insert(next.depth, next.end)
+      nearest_end = min(nearest_end, next.end)
+    }
+
+    verdicts[at] = nearest_ends.get(outer.depth + 1) is some(end) and end <= outer.end
+  }
+
+  verdicts
+}
+
+// Returns the entries whose verdicts are true.
+pub fn Entries.chosen_by(self, verdicts: [Bool]) -> Entries {
+  require verdicts.size == @items.size
+  claim every it: Entry {
+    result.items.has(it) == any at, item in @items { item == it and verdicts[at] }
+  }
+
+  var found = List<Entry>()
+  for at, it in @items {
+    if verdicts[at] { found.push(it) }
+  }
+
+  Entries { items: found }
+}
+
 spec fn is_furthest_end(end: Int, items: [Entry]) -> Bool {
   (every it in items { it.end <= end }) and (end == -1 or any it in items { it.end == end })
 }
