@@ -73,6 +73,14 @@ test "a query prints each match once, in order, without the chapter's text" with
   })
 }
 
+test "a query reads the lists that only its conditions name" with scenarios {
+  with_book(() => {
+    expect output("query book 's[not(t[n])]' --chapter a") == "a\t0\t29\t0\n"
+    expect output("query book 's[.//t/n]' --count") == "4\n"
+    expect run_command("query book 's[]'") == failure(1, "column 3 of the path: expected a name")
+  })
+}
+
 // Generated paths are short and have few names, so they wouldn't notice a list that wasn't read.
 test "a long path finds its match, and every one of its names counts" with scenarios {
   names = List.filled_by(40, at => "n{at}")
@@ -536,13 +544,17 @@ test "after any history, a query finds what's in each chapter's latest text" (
         :cut_power => scenarios.power_loss()
       }
 
-      var expected = ""
-      for name in ["one", "three", "two"] {
-        chapter = latest.get(name) else continue
-        for it in chapter.find(route) { expected.add("{name}\t{it.start}\t{it.end}\t{it.depth}\n") }
-      }
+      for path in [route, model.plain(route)] {
+        var expected = ""
+        for name in ["one", "three", "two"] {
+          chapter = latest.get(name) else continue
+          for it in chapter.find(path) {
+            expected.add("{name}\t{it.start}\t{it.end}\t{it.depth}\n")
+          }
+        }
 
-      expect output("query book {model.write_route(route)}") == expected
+        expect output("query book '{model.write_route(path)}'") == expected
+      }
     }
   })
 }

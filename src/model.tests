@@ -1,5 +1,6 @@
 // A slow and obvious model of a chapter, for tests. It's a tree with links to parents, and it calls
 // nothing of the program's.
+import random
 
 // With so few names, elements of one name often nest.
 pub type Tag = a | b | c
@@ -59,14 +60,38 @@ fn Chapter.finish(edit self, ending: Str, edit open: List<Size>) {
   @elements[open.pop() else panic("an element is open")].end = @markup.size
 }
 
-// One step of a path: `/tag` if `is_child`, and otherwise `//tag`.
-pub data Hop { is_child: Bool, tag: Tag }
+// One step of a path: `/tag` if `is_child`, and otherwise `//tag`. Its checks follow in brackets.
+pub data Hop { is_child: Bool, tag: Tag, checks: List<Check> = [] }
+
+pub type Check = contains(Route) | opposite(Check)
 
 // Longer paths would seldom match anything.
 pub type Route = List<Hop> where 1 <= it.size <= 4
 
+// Returns just a path's names, which match far more often.
+pub fn plain(route: Route) -> Route {
+  route.map(hop => Hop { is_child: hop.is_child, tag: hop.tag })
+}
+
 pub fn write_route(route: Route) -> Text {
-  route.map(hop => if hop.is_child { "/{hop.tag.name}" } else { "//{hop.tag.name}" }).join("")
+  var text = ""
+  for hop in route {
+    text.add(if hop.is_child { "/" } else { "//" })
+    text.add(hop.tag.name)
+    for check in hop.checks { text.add("[{write_check(check)}]") }
+  }
+
+  text
+}
+
+pub fn write_check(check: Check) -> Text {
+  match check {
+    :contains(route) => {
+      path = write_route(route)
+      if route[0].is_child { path[1..] } else { ".{path}" }
+    }
+    :opposite(inner) => "not({write_check(inner)})"
+  }
 }
 
 // Finds the matches by following links to parents, with no use of spans or depths.
@@ -76,7 +101,7 @@ pub fn Chapter.find(self, route: Route) -> List<Element> {
 
 fn Chapter.is_at_end_of(self, hops: [Hop], element: Element) -> Bool {
   hop = hops[hops.size - 1]
-  if hop.tag != element.tag { return false }
+  if not @suits(hop, element) { return false }
   if hops.size == 1 { return not hop.is_child or element.parent is none }
 
   var above = element.parent
@@ -87,6 +112,57 @@ fn Chapter.is_at_end_of(self, hops: [Hop], element: Element) -> Bool {
   }
 
   false
+}
+
+fn Chapter.suits(self, hop: Hop, element: Element) -> Bool {
+  hop.tag == element.tag and hop.checks.all(check => @passes(check, element))
+}
+
+fn Chapter.passes(self, check: Check, element: Element) -> Bool {
+  match check {
+    :contains(route) => @has_inside(route, element)
+    :opposite(inner) => not @passes(inner, element)
+  }
+}
+
+fn Chapter.has_inside(self, hops: [Hop], element: Element) -> Bool {
+  hop = hops.first() else return true
+  for child in @elements {
+    if not (child.parent is some(position) and @elements[position] == element) { continue }
+    if @suits(hop, child) and @has_inside(hops[1..], child) { return true }
+    if not hop.is_child and @has_inside(hops, child) { return true }
+  }
+
+  false
+}
+
+// Generated chapters are seldom deep, and generated conditions are seldom met. These are.
+pub fn draw_chapter(edit rng: random.Rng) -> Chapter {
+  var strokes = List<Stroke>()
+  for _ in 0..40 {
+    tag = Tag.all[rng.below(3)]
+    strokes.push([Stroke.open(tag), :open(tag), :empty(tag), :close, :close][rng.below(5)])
+  }
+
+  write_chapter(:a, strokes)
+}
+
+pub fn draw_route(edit rng: random.Rng, nesting: Int) -> Route {
+  var hops = List<Hop>()
+  for _ in 0..=rng.below(1 + rng.below(4)) {
+    var hop = Hop { is_child: rng.below(3) == 0, tag: Tag.all[rng.below(3)] }
+    while nesting > 0 and rng.below(3) == 0 { hop.checks.push(draw_check(edit rng, nesting - 1)) }
+    hops.push(hop)
+  }
+
+  hops
+}
+
+pub fn draw_check(edit rng: random.Rng, nesting: Int) -> Check {
+  match rng.below(3) {
+    0 => :opposite(draw_check(edit rng, nesting))
+    else => :contains(draw_route(edit rng, nesting))
+  }
 }
 
 // Digits, the bytes on either side of them, and one that's never in UTF-8.

@@ -1,53 +1,111 @@
-// Path queries, such as `section//table/note`, and how they're answered from an index.
+// Path queries, such as `section//table[not(title)]/note`, and how they're answered from an index.
 import scan
 import ./entries { Entries, Entry, is_ancestor, is_parent }
 import ./markup
 import ./tree { Index }
 
-// How a step's element is related to the one before it. For the first step, that's the chapter.
+// How a step's element is related to the one before it. For the first step, that's the chapter, or
+// in a condition, the element that has to meet it.
 pub type Axis = child | descendant
 
-pub data Step { axis: Axis, name: Text }
+pub data Step { axis: Axis, name: Text, conditions: List<Condition> = [] }
 pub type Query = List<Step> where it.size > 0
 
+pub type Condition =
+  | finds(Query)         // [row/entry] or [.//note]
+  | negation(Condition)  // [not(title)]
+
+// How deep `[` and `not(` may nest, counted together. Only nesting recurses, here and in answering
+// a path, so a path may have any number of steps and conditions.
+const max_nesting = 100
+
 pub fn parse(text: Str) -> Query fails scan.ParseError {
-  var scanner = scan.new(text), steps = List<Step>()
+  var scanner = scan.new(text)
+  steps = read_steps(edit scanner, read_axis(edit scanner) else :descendant, 0)
+  if not scanner.is_at_end() { fail scanner.error("expected / or //") }
+  steps
+}
+
+fn read_axis(edit scanner: scan.Scanner) -> Axis? {
+  if scanner.eat("//") { :descendant } else if scanner.eat("/") { :child } else { none }
+}
+
+fn read_steps(edit scanner: scan.Scanner, first: Axis, nesting: Int) -> Query
+    fails scan.ParseError {
+  var steps = List<Step>(), axis = first
   loop {
-    axis: Axis = if scanner.eat("//") {
-      :descendant
-    } else if scanner.eat("/") {
-      :child
-    } else if steps.is_empty() {
-      :descendant
-    } else {
-      fail scanner.error("expected / or //")
+    var step = Step { axis, name: markup.read_name(edit scanner) }
+    while scanner.rest.starts_with("[") {
+      step.conditions.push(read_enclosed(edit scanner, "[", "]", nesting))
     }
 
-    steps.push(Step { axis, name: markup.read_name(edit scanner) })
-    if scanner.is_at_end() { return steps }
+    steps.push(step)
+    axis = read_axis(edit scanner) else return steps
+  }
+}
+
+// Reads a condition with its brackets or parentheses, of which `opener` comes next.
+fn read_enclosed(edit scanner: scan.Scanner, opener: Str, closer: Str, nesting: Int) -> Condition
+    fails scan.ParseError {
+  if nesting == max_nesting {
+    fail scanner.error("conditions nest more than {max_nesting} deep")
+  }
+
+  _ = scanner.eat(opener)
+  condition = read_condition(edit scanner, nesting + 1)
+  if not scanner.eat(closer) { fail scanner.error("expected {closer}") }
+  condition
+}
+
+fn read_condition(edit scanner: scan.Scanner, nesting: Int) -> Condition fails scan.ParseError {
+  if scanner.rest.starts_with("not(") {
+    return :negation(read_enclosed(edit scanner, "not(", ")", nesting))
+  }
+
+  first: Axis = if scanner.eat(".//") { :descendant } else { :child }
+  :finds(read_steps(edit scanner, first, nesting))
+}
+
+// Returns the names whose lists it takes to answer a path.
+pub fn names_in(steps: [Step]) -> Set<Text> {
+  claim every name: Text { result.has(name) == mentions(steps, name) }
+
+  var names = Set<Text>()
+  for step in steps {
+    names.add(step.name)
+    for condition in step.conditions { names.add_all(names_in_condition(condition)) }
+  }
+
+  names
+}
+
+fn names_in_condition(condition: Condition) -> Set<Text> {
+  claim every name: Text { result.has(name) == condition_mentions(condition, name) }
+
+  match condition {
+    :finds(steps) => names_in(steps)
+    :negation(inner) => names_in_condition(inner)
   }
 }
 
 // Returns the elements at the end of the path, by one join for each step after the first. `index`
 // only needs the names that the path has.
 pub fn answer(steps: Query, index: Index) -> Entries {
-  claim result.items == matches(steps, index)
+  claim is_answer(result, steps, index)
 
-  var found = first_step(steps[0], index)
+  var found = meeting(first_step(steps[0], index), steps[0].conditions, index)
   for at in 1..steps.size {
-    // The prover doesn't need this, but it's why joining from left to right gives the answer.
-    invariant found.items == matches(steps[..at], index)
+    // This is why joining from left to right gives the answer.
+    invariant is_answer(found, steps[..at], index)
 
-    found = next_step(found, steps[at], index)
+    found = meeting(next_step(found, steps[at], index), steps[at].conditions, index)
   }
 
   found
 }
 
 fn first_step(step: Step, index: Index) -> Entries {
-  claim result.items == matches([step], index)
-
-  candidates = index.get(step.name) else return Entries()
+  candidates = named(step.name, index)
   match step.axis {
     :child => candidates.outermost()
     :descendant => candidates
@@ -55,48 +113,155 @@ fn first_step(step: Step, index: Index) -> Entries {
 }
 
 fn next_step(outer: Entries, step: Step, index: Index) -> Entries {
-  claim result.items
-    == named(step.name, index).filter(inner => is_reached(inner, step.axis, outer.items))
-
-  candidates = index.get(step.name) else return Entries()
+  candidates = named(step.name, index)
   match step.axis {
     :child => candidates.children_of(outer)
     :descendant => candidates.descendants_of(outer)
   }
 }
 
-// What a path means: the elements with its last name that have a parent or an ancestor among the
-// matches of the path before that name.
-pub spec fn matches(steps: [Step], index: Index) -> [Entry] {
-  last = steps.last() else return []
-  candidates = named(last.name, index)
-  if steps.size == 1 {
-    return if last.axis == :child { candidates.filter(it => it.depth == 0) } else { candidates }
-  }
+const no_entries = Entries()
 
-  outer = matches(steps[..steps.size - 1], index)
-  candidates.filter(inner => is_reached(inner, last.axis, outer))
+fn named(name: Str, index: Index) -> read Entries { index.get(name) else no_entries }
+
+fn meeting(take candidates: Entries, conditions: [Condition], index: Index) -> Entries {
+  if conditions.is_empty() { return candidates }
+  narrow(candidates, List.filled(candidates.items.size, true), conditions, index)
 }
 
-spec fn is_reached(inner: Entry, axis: Axis, outer: [Entry]) -> Bool {
+// Returns the candidates whose verdicts are true, and that meet the conditions as well. While it
+// works on a nested condition it only holds verdicts, and not a copy of the list for each level.
+fn narrow(
+  candidates: Entries,
+  take verdicts: List<Bool>,
+  conditions: [Condition],
+  index: Index,
+) -> Entries {
+  for condition in conditions {
+    for at, is_met in judge(candidates, condition, index) {
+      if not is_met { verdicts[at] = false }
+    }
+  }
+
+  candidates.chosen_by(verdicts)
+}
+
+// Says whether each candidate meets the condition.
+fn judge(candidates: Entries, condition: Condition, index: Index) -> List<Bool> {
+  claim result.size == candidates.items.size
+  claim every at, it in candidates.items { result[at] == meets(it, condition, index) }
+
+  match condition {
+    :finds(steps) => follow(candidates, steps, index)
+    :negation(inner) => judge(candidates, inner, index).map(is_met => not is_met)
+  }
+}
+
+// Says whether a condition's path finds anything in each candidate. It joins from the last step
+// back to the first, so each step takes one pass, however the candidates nest.
+fn follow(candidates: Entries, steps: Query, index: Index) -> List<Bool> {
+  var leads_on = List.filled(named(steps[steps.size - 1].name, index).items.size, true)
+  for at, step in reverse steps {
+    inner = narrow(named(step.name, index), leads_on, step.conditions, index)
+    outer = if at == 0 { candidates } else { named(steps[at - 1].name, index) }
+    leads_on = match step.axis {
+      :child => outer.have_child_in(inner)
+      :descendant => outer.have_descendant_in(inner)
+    }
+  }
+
+  leads_on
+}
+
+// An answer has every match and nothing else. Like all Entries, it has each once, in document
+// order.
+pub spec fn is_answer(found: Entries, steps: [Step], index: Index) -> Bool {
+  every it: Entry { found.items.has(it) == is_match(it, steps, index) }
+}
+
+// What a path means: the elements that fit its last step, and have a parent or an ancestor among
+// the matches of the path before that step.
+pub spec fn is_match(it: Entry, steps: [Step], index: Index) -> Bool {
+  last = steps.last() else return false
+  if not fits(it, last, index) { return false }
+  if steps.size == 1 { return last.axis == :descendant or it.depth == 0 }
+  any outer: Entry {
+    is_related(outer, last.axis, it) and is_match(outer, steps[..steps.size - 1], index)
+  }
+}
+
+spec fn fits(it: Entry, step: Step, index: Index) -> Bool {
+  has_name(it, step.name, index)
+    and every condition in step.conditions { meets(it, condition, index) }
+}
+
+spec fn has_name(it: Entry, name: Text, index: Index) -> Bool {
+  index.get(name) is some(list) and list.items.has(it)
+}
+
+spec fn meets(it: Entry, condition: Condition, index: Index) -> Bool {
+  match condition {
+    :finds(steps) => leads_through(it, steps, 0, index)
+    :negation(inner) => not meets(it, inner, index)
+  }
+}
+
+// There's an element inside `outer` for the step at `at`, one inside that for the next, and so on.
+spec fn leads_through(outer: Entry, steps: [Step], at: Int, index: Index) -> Bool {
+  step = steps.get(at) else return true
+  any inner: Entry {
+    is_related(outer, step.axis, inner)
+      and fits(inner, step, index)
+      and leads_through(inner, steps, at + 1, index)
+  }
+}
+
+spec fn is_related(outer: Entry, axis: Axis, inner: Entry) -> Bool {
   match axis {
-    :child => outer.any(it => is_parent(it, inner))
-    :descendant => outer.any(it => is_ancestor(it, inner))
+    :child => is_parent(outer, inner)
+    :descendant => is_ancestor(outer, inner)
   }
 }
 
-spec fn named(name: Text, index: Index) -> [Entry] {
-  if index.get(name) is some(list) { list.items } else { [] }
+pub spec fn mentions(steps: [Step], name: Text) -> Bool {
+  any step in steps {
+    step.name == name or any condition in step.conditions { condition_mentions(condition, name) }
+  }
+}
+
+spec fn condition_mentions(condition: Condition, name: Text) -> Bool {
+  match condition {
+    :finds(steps) => mentions(steps, name)
+    :negation(inner) => condition_mentions(inner, name)
+  }
 }
 
 // So a query may leave the rest of an index unread.
 pub proof fn other_names_are_ignored(steps: [Step], part: Index, whole: Index) {
-  require every step in steps { part.get(step.name) == whole.get(step.name) }
-  claim matches(steps, part) == matches(steps, whole)
+  require every name: Text {
+    if mentions(steps, name) { part.get(name) == whole.get(name) }
+  }
+
+  claim every it: Entry { is_match(it, steps, part) == is_match(it, steps, whole) }
 
   if steps.size > 1 {
     other_names_are_ignored(steps[..steps.size - 1], part, whole)
   }
+}
+
+// A condition and its negation divide a path's matches between them.
+pub proof fn negation_gives_the_rest(
+  before: [Step],
+  last: Step,
+  condition: Condition,
+  index: Index,
+  it: Entry,
+) {
+  spec with_it = Step { ..last, conditions: last.conditions + [condition] }
+  spec without_it = Step { ..last, conditions: last.conditions + [:negation(condition)] }
+  claim is_match(it, before + [last], index)
+    == (is_match(it, before + [with_it], index) or is_match(it, before + [without_it], index))
+  claim not (is_match(it, before + [with_it], index) and is_match(it, before + [without_it], index))
 }
 
 // However elements nest, a reader of the answer never sees one twice, or has to go back.

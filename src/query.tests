@@ -1,4 +1,5 @@
-import ./model { Hop, Route, Stroke, Tag }
+import random
+import ./model { Check, Hop, Route, Stroke, Tag }
 
 fn starts(path: Str, text: Str) -> List<Int> {
   answer(parse(path), markup.index(text)).items.map(it => Int(it.start))
@@ -28,6 +29,70 @@ test "a bad path is refused, with its place" {
   expect refusal("a b") == "2: expected / or //"
 }
 
+test "a condition's path starts inside the element, and only filters" {
+  text = "<s><t><h/><r><e/></r></t><t><r><h/></r><e/></t></s>"
+  expect starts("t[h]", text) == [3] and starts("t[not(h)]", text) == [25]
+  expect starts("t[r/e]", text) == [3] and starts("t[.//h]", text) == [3, 25]
+  expect starts("t[r[h]]/e", text) == [39] and starts("s[t//h]//e", text) == [13, 39]
+  expect starts("t[r][e]", text) == [25] and starts("t[h][e]", text) == []
+  expect starts("t[t]", text) == [] and starts("t[.//t]", text) == []
+  expect starts("t[not(not(h))]", text) == [3] and starts("t[not(x)]", text) == [3, 25]
+  expect starts("/s[not(t[not(r)])]", text) == [0] and starts("/t[h]", text) == []
+}
+
+test "without a parenthesis, not is a name" {
+  text = "<a><not><note/></not></a>"
+  expect starts("a[not]", text) == [0] and starts("a[not/note]", text) == [0]
+  expect starts("not[note]", text) == [3] and starts("a[not(not)]", text) == []
+}
+
+test "a bad condition is refused, with its place" {
+  for path in [
+    "a[]", "a[1]", "a[//b]", "a[/b]", "a[./b]", "a[.]", "a[..]", "a[ b]", "a[(b)]", "a[",
+  ] {
+    expect refusal(path) == "3: expected a name"
+  }
+
+  for path in ["a[b", "a[b ]", "a[b)", "a[b|c]", "a[b(c)]", "a[b='c']"] {
+    expect refusal(path) == "4: expected ]"
+  }
+
+  expect refusal("[a]") == "1: expected a name"
+  expect refusal("a[b/]") == "5: expected a name"
+  expect refusal("a[.///b]") == "6: expected a name"
+  expect refusal("a[not()]") == "7: expected a name"
+  expect refusal("a[not(b]") == "8: expected )"
+  expect refusal("a[not (b)]") == "6: expected ]"
+  expect refusal("a[not(b)/c]") == "9: expected ]"
+  expect refusal("a[.//not(b)]") == "9: expected ]"
+  expect refusal("not(a)") == "4: expected / or //"
+  for path in ["a[b]]", "a[b]c", "a[b] [c]"] { expect refusal(path) == "5: expected / or //" }
+}
+
+fn nested(opener: Str, closer: Str, depth: Size) -> Text {
+  "{opener.repeat(depth)}a{closer.repeat(depth)}"
+}
+
+test "brackets and not( nest 100 deep, counted together" {
+  text = "<a>".repeat(102) + "</a>".repeat(102)
+  expect starts(nested("a[", "]", 100), text) == [0, 3]
+  expect starts("a[{nested("not(", ")", 99)}]", text) == [303]
+  expect starts(nested("a[not(", ")]", 50), "<a/>") == [0]
+
+  too_deep = "conditions nest more than 100 deep"
+  expect refusal(nested("a[", "]", 101)) == "202: {too_deep}"
+  expect refusal("a[{nested("not(", ")", 100)}]") == "399: {too_deep}"
+  expect refusal("a[{nested("a[not(", ")]", 50)}]") == "299: {too_deep}"
+  expect refusal(nested("a[", "]", 100_000)) == "202: {too_deep}"
+}
+
+test "steps and conditions that don't nest have no limit" {
+  text = "<a>".repeat(202) + "</a>".repeat(202)
+  expect starts("/a" + "[a]".repeat(200), text) == [0]
+  expect starts("a[a{"/a".repeat(200)}]", text) == [0]
+  expect starts("a[not(b{"/b[b]".repeat(100_000)})]", "<a/>") == [0]
+}
+
 fn expect_as_in_model(chapter: model.Chapter, index: Index, route: Route) {
   expect answer(parse(model.write_route(route)), index).items
     == chapter.find(route).map(it => Entry { start: it.start, end: it.end, depth: it.depth })
@@ -39,7 +104,29 @@ test "the joins find what a walk of the tree finds" (
   route: Route,
 ) {
   chapter = model.write_chapter(root, strokes)
-  expect_as_in_model(chapter, markup.index(chapter.markup), route)
+  index = markup.index(chapter.markup)
+  expect_as_in_model(chapter, index, route)
+  expect_as_in_model(chapter, index, model.plain(route))
+}
+
+test "in a bushy chapter, conditions find what a walk of the tree finds" (seed: u32) {
+  var rng = random.new(seed)
+  chapter = model.draw_chapter(edit rng)
+  index = markup.index(chapter.markup)
+  for _ in 0..30 {
+    expect_as_in_model(chapter, index, model.draw_route(edit rng, 3))
+  }
+}
+
+test "a condition and its negation give each match once between them" (seed: u32) {
+  var rng = random.new(seed)
+  text = model.draw_chapter(edit rng).markup
+  for _ in 0..10 {
+    path = model.write_route(model.draw_route(edit rng, 1))
+    check = model.write_check(model.draw_check(edit rng, 2))
+    expect (starts("{path}[{check}]", text) + starts("{path}[not({check})]", text)).sorted()
+      == starts(path, text)
+  }
 }
 
 // Generated chapters are seldom deep, so this also tries all the small ones.
@@ -51,6 +138,21 @@ test "every path of three steps, on every chapter of six strokes" {
     index = markup.index(chapter.markup)
     for path in 0..4.pow(3) {
       expect_as_in_model(chapter, index, List.filled_by(3, at => hops[path / 4.pow(at) % 4]))
+    }
+  }
+}
+
+test "every condition of two steps, on every chapter of six strokes" {
+  choices: List<Stroke> = [:open(:a), :open(:b), :close]
+  hops = [false, true].flat_map(is_child => [Tag.a, Tag.b].map(tag => Hop { is_child, tag }))
+  for number in 0..3.pow(6) {
+    chapter = model.write_chapter(:a, List.filled_by(6, at => choices[number / 3.pow(at) % 3]))
+    index = markup.index(chapter.markup)
+    for path in 0..4.pow(2) {
+      check = Check.contains([hops[path / 4], hops[path % 4]])
+      for checks in [[check], [:opposite(check)]] {
+        expect_as_in_model(chapter, index, [Hop { is_child: false, tag: :a, checks }])
+      }
     }
   }
 }

@@ -8,7 +8,7 @@
 import file_changes
 import io
 import ./catalog { Catalog, ChapterName, Generation }
-import ./entries { Entries }
+import ./entries { Entries, Entry }
 import ./index_file
 import ./tree { Index }
 import ./query { Query }
@@ -208,10 +208,14 @@ fn find_in(folder: Path, generation: Generation, path: Query) -> Entries {
     }
   }
 
-  part = read_index(folder, generation, path.map(step => step.name))
+  part = read_index(folder, generation, query.names_in(path).keys())
   prove every whole: Index {
-    if every step in path { part.get(step.name) == whole.get(step.name) } {
-      query.matches(path, part) == query.matches(path, whole)
+    if every name: Text {
+      if query.mentions(path, name) { part.get(name) == whole.get(name) }
+    } {
+      every it: Entry {
+        query.is_match(it, path, part) == query.is_match(it, path, whole)
+      }
     }
   } by {
     query.other_names_are_ignored(path, part, whole)
@@ -251,9 +255,7 @@ spec fn has_matches(
 spec fn are_matches(found: Entries, path: Query, folder: Path, generation: Generation) -> Bool {
   every contents: List<u8> {
     every whole: Index {
-      if is_as_saved(folder, generation, contents, whole) {
-        found.items == query.matches(path, whole)
-      }
+      if is_as_saved(folder, generation, contents, whole) { query.is_answer(found, path, whole) }
     }
   }
 }
