@@ -7,7 +7,7 @@ import bytes { Bytes }
 import crc
 import io
 import ./entries { Entries }
-import ./tree { Index }
+import ./tree { Index, Name }
 
 pub data Block { offset: Size, size: Size, checksum: u32 }
 
@@ -80,26 +80,32 @@ fn add_block(edit contents: List<u8>, body: [u8]) -> Block {
 }
 
 // Returns the part of the index that has these names.
-pub fn read(file: io.File, directory: Block, names: [Text]) -> Index {
+pub fn read(file: io.File, directory: Block, names: [Name]) -> Index {
   claim never uses files except [files.read]
 
   // A sound file is never called damaged, and gives each name's list as it was written.
   claim every contents: List<u8> {
     every whole: Index {
       if io.holds(file.name, contents) and stores(contents, directory, whole) {
-        fails io.Error or (succeeds and every name in names { result.get(name) == whole.get(name) })
+        fails io.Error or (succeeds and every name in names { tree.agree_on(name, result, whole) })
       }
     }
   }
 
   listed = bytes.try_decode<Directory>(read_block(file, directory)) else fail Damaged {}
+  wanted: List<Text> = if names.has(:wildcard) {
+    listed.blocks.keys()
+  } else {
+    names.filter_map(name => if name is :exact(text) { text } else { none })
+  }
+
   var index = Index()
-  for at, name in names {
+  for at, name in wanted {
     invariant every contents: List<u8> {
       every whole: Index {
         if io.holds(file.name, contents) and stores(contents, directory, whole) {
           lists_all(listed, contents, whole)
-            and (every done in names[..at] { index.get(done) == whole.get(done) })
+            and (every done in wanted[..at] { index.get(done) == whole.get(done) })
             and every done, list in index { whole.get(done) == list }
         }
       }

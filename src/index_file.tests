@@ -2,11 +2,11 @@ import system { FakeDisk }
 import ./markup
 import ./model { Stroke, Tag }
 
-const all_names: List<Text> = ["a", "b", "c"]
+const all_names: List<Name> = [:exact("a"), :exact("b"), :exact("c")]
 
 with Fs, Disk, FileInfo, FileControl = FakeDisk.new()
 
-fn read_from(contents: [u8], directory: Block, names: [Text]) -> Index {
+fn read_from(contents: [u8], directory: Block, names: [Name]) -> Index {
   Fs.write_file("1.index", contents)
   read(io.open("1.index"), directory, names)
 }
@@ -15,12 +15,14 @@ test "an index reads back as it was written" (root: Tag, strokes: List<Stroke>) 
   index = markup.index(model.write_chapter(root, strokes).markup)
   file = encode(index)
   expect read_from(file.contents, file.directory, all_names) == index
+  expect read_from(file.contents, file.directory, [:wildcard]) == index
 }
 
 test "only the names that are asked for are read" {
   var file = encode(markup.index("<a><b/></a>"))
   file.contents[0] ^= 1  // This is in the block for a.
-  expect read_from(file.contents, file.directory, ["b", "x", "b"]).keys() == ["b"]
+  expect read_from(file.contents, file.directory, [:exact("b"), :exact("x"), :exact("b")]).keys()
+    == ["b"]
 }
 
 test "any flipped bit, and any cut, is noticed" {

@@ -77,6 +77,8 @@ test "a query reads the lists that only its conditions name" with scenarios {
   with_book(() => {
     expect output("query book 's[not(t[n])]' --chapter a") == "a\t0\t29\t0\n"
     expect output("query book 's[.//t/n]' --count") == "4\n"
+    expect output("query book 't[*]' --count") == "2\n"
+    expect output("query book '/s/*' --chapter b") == "b\t3\t21\t1\nb\t21\t25\t1\n"
     expect run_command("query book 's[]'") == failure(1, "column 3 of the path: expected a name")
   })
 }
@@ -188,6 +190,8 @@ test "a book that an earlier version saved can be read and added to" with scenar
     write_file("book/1.index", codec.from_hex(saved_index.join("")) else panic("it's hex"))
     expect output("load book b first") == "b\t2\t5\n"
     expect output("query book s/t/n") == "a\t6\t10\t2\na\t10\t14\t2\nb\t9\t13\t3\n"
+    expect output("query book '*[not(t)]' --chapter a")
+      == "a\t3\t18\t1\na\t6\t10\t2\na\t10\t14\t2\n"
   })
 }
 

@@ -60,15 +60,16 @@ fn Chapter.finish(edit self, ending: Str, edit open: List<Size>) {
   @elements[open.pop() else panic("an element is open")].end = @markup.size
 }
 
-// One step of a path: `/tag` if `is_child`, and otherwise `//tag`. Its checks follow in brackets.
-pub data Hop { is_child: Bool, tag: Tag, checks: List<Check> = [] }
+// One step of a path: `/tag` if `is_child`, and otherwise `//tag`. If it `is_wild`, it has `*`
+// in place of the tag. Its checks follow in brackets.
+pub data Hop { is_child: Bool, tag: Tag, is_wild: Bool = false, checks: List<Check> = [] }
 
 pub type Check = contains(Route) | opposite(Check)
 
 // Longer paths would seldom match anything.
 pub type Route = List<Hop> where 1 <= it.size <= 4
 
-// Returns just a path's names, which match far more often.
+// Returns a path with only names, and no `*` or conditions.
 pub fn plain(route: Route) -> Route {
   route.map(hop => Hop { is_child: hop.is_child, tag: hop.tag })
 }
@@ -77,7 +78,7 @@ pub fn write_route(route: Route) -> Text {
   var text = ""
   for hop in route {
     text.add(if hop.is_child { "/" } else { "//" })
-    text.add(hop.tag.name)
+    text.add(if hop.is_wild { "*" } else { hop.tag.name })
     for check in hop.checks { text.add("[{write_check(check)}]") }
   }
 
@@ -115,7 +116,7 @@ fn Chapter.is_at_end_of(self, hops: [Hop], element: Element) -> Bool {
 }
 
 fn Chapter.suits(self, hop: Hop, element: Element) -> Bool {
-  hop.tag == element.tag and hop.checks.all(check => @passes(check, element))
+  (hop.is_wild or hop.tag == element.tag) and hop.checks.all(check => @passes(check, element))
 }
 
 fn Chapter.passes(self, check: Check, element: Element) -> Bool {
@@ -150,7 +151,12 @@ pub fn draw_chapter(edit rng: random.Rng) -> Chapter {
 pub fn draw_route(edit rng: random.Rng, nesting: Int) -> Route {
   var hops = List<Hop>()
   for _ in 0..=rng.below(1 + rng.below(4)) {
-    var hop = Hop { is_child: rng.below(3) == 0, tag: Tag.all[rng.below(3)] }
+    var hop = Hop {
+      is_child: rng.below(3) == 0,
+      tag: Tag.all[rng.below(3)],
+      is_wild: rng.below(4) == 0,
+    }
+
     while nesting > 0 and rng.below(3) == 0 { hop.checks.push(draw_check(edit rng, nesting - 1)) }
     hops.push(hop)
   }

@@ -2,13 +2,13 @@
 import scan
 import ./entries { Entries, Entry, is_ancestor, is_parent }
 import ./markup
-import ./tree { Index }
+import ./tree { Index, Name, has_name }
 
 // How a step's element is related to the one before it. For the first step, that's the chapter, or
 // in a condition, the element that has to meet it.
 pub type Axis = child | descendant
 
-pub data Step { axis: Axis, name: Text, conditions: List<Condition> = [] }
+pub data Step { axis: Axis, name: Name, conditions: List<Condition> = [] }
 pub type Query = List<Step> where it.size > 0
 
 pub type Condition =
@@ -34,7 +34,8 @@ fn read_steps(edit scanner: scan.Scanner, first: Axis, nesting: Int) -> Query
     fails scan.ParseError {
   var steps = List<Step>(), axis = first
   loop {
-    var step = Step { axis, name: markup.read_name(edit scanner) }
+    name: Name = if scanner.eat("*") { :wildcard } else { :exact(markup.read_name(edit scanner)) }
+    var step = Step { axis, name }
     while scanner.rest.starts_with("[") {
       step.conditions.push(read_enclosed(edit scanner, "[", "]", nesting))
     }
@@ -67,10 +68,10 @@ fn read_condition(edit scanner: scan.Scanner, nesting: Int) -> Condition fails s
 }
 
 // Returns the names whose lists it takes to answer a path.
-pub fn names_in(steps: [Step]) -> Set<Text> {
-  claim every name: Text { result.has(name) == mentions(steps, name) }
+pub fn names_in(steps: [Step]) -> Set<Name> {
+  claim every name: Name { result.has(name) == mentions(steps, name) }
 
-  var names = Set<Text>()
+  var names = Set<Name>()
   for step in steps {
     names.add(step.name)
     for condition in step.conditions { names.add_all(names_in_condition(condition)) }
@@ -79,12 +80,30 @@ pub fn names_in(steps: [Step]) -> Set<Text> {
   names
 }
 
-fn names_in_condition(condition: Condition) -> Set<Text> {
-  claim every name: Text { result.has(name) == condition_mentions(condition, name) }
+fn names_in_condition(condition: Condition) -> Set<Name> {
+  claim every name: Name { result.has(name) == condition_mentions(condition, name) }
 
   match condition {
     :finds(steps) => names_in(steps)
     :negation(inner) => names_in_condition(inner)
+  }
+}
+
+// Where a path's steps get their lists. The one for `*` is merged just once, and only if it's
+// needed.
+type Source { index: read Index, all: Entries? }
+  claim if @all is some(list) {
+    every it: Entry { list.items.has(it) == tree.is_element(@index, it) }
+  }
+
+const no_entries = Entries()
+
+fn Source.named(self, name: Name) -> read Entries {
+  claim every it: Entry { result.items.has(it) == has_name(@index, it, name) }
+
+  match name {
+    :exact(text) => @index.get(text) else no_entries
+    :wildcard => @all else panic("the lists are merged for a path that has a *")
   }
 }
 
@@ -93,40 +112,41 @@ fn names_in_condition(condition: Condition) -> Set<Text> {
 pub fn answer(steps: Query, index: Index) -> Entries {
   claim is_answer(result, steps, index)
 
-  var found = meeting(first_step(steps[0], index), steps[0].conditions, index)
+  source = Source {
+    index,
+    all: if names_in(steps).has(:wildcard) { tree.all_entries(index) } else { none },
+  }
+
+  var found = meeting(first_step(steps[0], source), steps[0].conditions, source)
   for at in 1..steps.size {
     // This is why joining from left to right gives the answer.
     invariant is_answer(found, steps[..at], index)
 
-    found = meeting(next_step(found, steps[at], index), steps[at].conditions, index)
+    found = meeting(next_step(found, steps[at], source), steps[at].conditions, source)
   }
 
   found
 }
 
-fn first_step(step: Step, index: Index) -> Entries {
-  candidates = named(step.name, index)
+fn first_step(step: Step, source: Source) -> Entries {
+  candidates = source.named(step.name)
   match step.axis {
     :child => candidates.outermost()
     :descendant => candidates
   }
 }
 
-fn next_step(outer: Entries, step: Step, index: Index) -> Entries {
-  candidates = named(step.name, index)
+fn next_step(outer: Entries, step: Step, source: Source) -> Entries {
+  candidates = source.named(step.name)
   match step.axis {
     :child => candidates.children_of(outer)
     :descendant => candidates.descendants_of(outer)
   }
 }
 
-const no_entries = Entries()
-
-fn named(name: Str, index: Index) -> read Entries { index.get(name) else no_entries }
-
-fn meeting(take candidates: Entries, conditions: [Condition], index: Index) -> Entries {
+fn meeting(take candidates: Entries, conditions: [Condition], source: Source) -> Entries {
   if conditions.is_empty() { return candidates }
-  narrow(candidates, List.filled(candidates.items.size, true), conditions, index)
+  narrow(candidates, List.filled(candidates.items.size, true), conditions, source)
 }
 
 // Returns the candidates whose verdicts are true, and that meet the conditions as well. While it
@@ -135,10 +155,10 @@ fn narrow(
   candidates: Entries,
   take verdicts: List<Bool>,
   conditions: [Condition],
-  index: Index,
+  source: Source,
 ) -> Entries {
   for condition in conditions {
-    for at, is_met in judge(candidates, condition, index) {
+    for at, is_met in judge(candidates, condition, source) {
       if not is_met { verdicts[at] = false }
     }
   }
@@ -147,23 +167,23 @@ fn narrow(
 }
 
 // Says whether each candidate meets the condition.
-fn judge(candidates: Entries, condition: Condition, index: Index) -> List<Bool> {
+fn judge(candidates: Entries, condition: Condition, source: Source) -> List<Bool> {
   claim result.size == candidates.items.size
-  claim every at, it in candidates.items { result[at] == meets(it, condition, index) }
+  claim every at, it in candidates.items { result[at] == meets(it, condition, source.index) }
 
   match condition {
-    :finds(steps) => follow(candidates, steps, index)
-    :negation(inner) => judge(candidates, inner, index).map(is_met => not is_met)
+    :finds(steps) => follow(candidates, steps, source)
+    :negation(inner) => judge(candidates, inner, source).map(is_met => not is_met)
   }
 }
 
 // Says whether a condition's path finds anything in each candidate. It joins from the last step
 // back to the first, so each step takes one pass, however the candidates nest.
-fn follow(candidates: Entries, steps: Query, index: Index) -> List<Bool> {
-  var leads_on = List.filled(named(steps[steps.size - 1].name, index).items.size, true)
+fn follow(candidates: Entries, steps: Query, source: Source) -> List<Bool> {
+  var leads_on = List.filled(source.named(steps[steps.size - 1].name).items.size, true)
   for at, step in reverse steps {
-    inner = narrow(named(step.name, index), leads_on, step.conditions, index)
-    outer = if at == 0 { candidates } else { named(steps[at - 1].name, index) }
+    inner = narrow(source.named(step.name), leads_on, step.conditions, source)
+    outer = if at == 0 { candidates } else { source.named(steps[at - 1].name) }
     leads_on = match step.axis {
       :child => outer.have_child_in(inner)
       :descendant => outer.have_descendant_in(inner)
@@ -191,12 +211,8 @@ pub spec fn is_match(it: Entry, steps: [Step], index: Index) -> Bool {
 }
 
 spec fn fits(it: Entry, step: Step, index: Index) -> Bool {
-  has_name(it, step.name, index)
+  has_name(index, it, step.name)
     and every condition in step.conditions { meets(it, condition, index) }
-}
-
-spec fn has_name(it: Entry, name: Text, index: Index) -> Bool {
-  index.get(name) is some(list) and list.items.has(it)
 }
 
 spec fn meets(it: Entry, condition: Condition, index: Index) -> Bool {
@@ -223,13 +239,13 @@ spec fn is_related(outer: Entry, axis: Axis, inner: Entry) -> Bool {
   }
 }
 
-pub spec fn mentions(steps: [Step], name: Text) -> Bool {
+pub spec fn mentions(steps: [Step], name: Name) -> Bool {
   any step in steps {
     step.name == name or any condition in step.conditions { condition_mentions(condition, name) }
   }
 }
 
-spec fn condition_mentions(condition: Condition, name: Text) -> Bool {
+spec fn condition_mentions(condition: Condition, name: Name) -> Bool {
   match condition {
     :finds(steps) => mentions(steps, name)
     :negation(inner) => condition_mentions(inner, name)
@@ -238,8 +254,8 @@ spec fn condition_mentions(condition: Condition, name: Text) -> Bool {
 
 // So a query may leave the rest of an index unread.
 pub proof fn other_names_are_ignored(steps: [Step], part: Index, whole: Index) {
-  require every name: Text {
-    if mentions(steps, name) { part.get(name) == whole.get(name) }
+  require every name: Name {
+    if mentions(steps, name) { tree.agree_on(name, part, whole) }
   }
 
   claim every it: Entry { is_match(it, steps, part) == is_match(it, steps, whole) }

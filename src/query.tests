@@ -21,11 +21,20 @@ test "paths are followed through elements of one name that nest" {
   expect starts("x//n", text) == [] and starts("s//x", text) == []
 }
 
+test "a star stands for an element of any name, in any step" {
+  text = "<s><t><n/><p><n/></p></t><n/></s>"
+  expect starts("*", text) == [0, 3, 6, 10, 13, 25] and starts("/*", text) == [0]
+  expect starts("t/*", text) == [6, 10] and starts("s/*/n", text) == [6]
+  expect starts("*//*//*", text) == [6, 10, 13] and starts("n/*", text) == []
+  expect starts("*[not(*)]", text) == [6, 13, 25] and starts("t[not(*[n])]", text) == []
+}
+
 test "a bad path is refused, with its place" {
   expect refusal("") == "1: expected a name"
   expect refusal("a/") == "3: expected a name"
   expect refusal("a///b") == "4: expected a name"
-  expect refusal("a//*") == "4: expected a name"
+  expect refusal("a//?") == "4: expected a name"
+  for path in ["a*", "*a", "**"] { expect refusal(path) == "2: expected / or //" }
   expect refusal("a b") == "2: expected / or //"
 }
 

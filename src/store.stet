@@ -10,7 +10,7 @@ import io
 import ./catalog { Catalog, ChapterName, Generation }
 import ./entries { Entries, Entry }
 import ./index_file
-import ./tree { Index }
+import ./tree { Index, Name }
 import ./query { Query }
 
 pub type Problem = not_folder(Text) | no_book(Text) | no_chapter(Text) | damaged(Text)
@@ -210,8 +210,8 @@ fn find_in(folder: Path, generation: Generation, path: Query) -> Entries {
 
   part = read_index(folder, generation, query.names_in(path).keys())
   prove every whole: Index {
-    if every name: Text {
-      if query.mentions(path, name) { part.get(name) == whole.get(name) }
+    if every name: Name {
+      if query.mentions(path, name) { tree.agree_on(name, part, whole) }
     } {
       every it: Entry {
         query.is_match(it, path, part) == query.is_match(it, path, whole)
@@ -325,7 +325,7 @@ fn read_catalog(folder: Path) -> Catalog? {
   catalog.decode(contents) else fail damaged(path)
 }
 
-fn read_index(folder: Path, generation: Generation, names: [Text]) -> Index {
+fn read_index(folder: Path, generation: Generation, names: [Name]) -> Index {
   path = index_path(folder, generation.number)
   file = io.open(path) catch io.Error { reason: :missing, .. } { fail damaged(path) }
   index_file.read(file, generation.directory, names) catch index_file.Damaged(_) {

@@ -4,6 +4,32 @@ import ./entries { Entries, Entry, is_ancestor, is_parent }
 // Each element name's entries.
 pub type Index = Map<Text, Entries>
 
+// What a step of a path calls its elements. The wildcard, `*`, stands for any name.
+pub type Name = exact(Text) | wildcard
+
+// Merges the lists of all the names. The index has no such list, as it would double each file's
+// size.
+pub fn all_entries(index: Index) -> Entries {
+  claim every it: Entry { result.items.has(it) == is_element(index, it) }
+
+  var items = List<Entry>()
+  for _, list in index { items.extend(list.items) }
+  items.sort_by_int(it => it.start)
+  Entries(items)
+}
+
+pub spec fn has_name(index: Index, entry: Entry, name: Name) -> Bool {
+  match name {
+    :exact(text) => index.get(text) is some(list) and list.items.has(entry)
+    :wildcard => is_element(index, entry)
+  }
+}
+
+// Part of an index is as good as the whole, for finding the elements with this name.
+pub spec fn agree_on(name: Name, part: Index, whole: Index) -> Bool {
+  every it: Entry { has_name(part, it, name) == has_name(whole, it, name) }
+}
+
 pub spec fn is_element(index: Index, entry: Entry) -> Bool {
   any _, list in index { list.items.has(entry) }
 }
