@@ -7,7 +7,7 @@ import bytes { Bytes }
 import crc
 import io
 import ./entries { Entries }
-import ./tree { Index, Name }
+import ./tree { Elements, Name }
 
 pub data Block { offset: Size, size: Size, checksum: u32 }
 
@@ -21,7 +21,7 @@ pub data Damaged {}
 
 // What it means for a file to hold an index: its directory has a sound block for each of the
 // index's names, with that name's entries, and has no other names.
-pub spec fn stores(contents: [u8], directory: Block, index: Index) -> Bool {
+pub spec fn stores(contents: [u8], directory: Block, index: Elements) -> Bool {
   any listed: Directory {
     is_sound(contents, directory)
       and bytes.spells(body_of(contents, directory), listed)
@@ -29,7 +29,7 @@ pub spec fn stores(contents: [u8], directory: Block, index: Index) -> Bool {
   }
 }
 
-spec fn lists_all(listed: Directory, contents: [u8], index: Index) -> Bool {
+spec fn lists_all(listed: Directory, contents: [u8], index: Elements) -> Bool {
   (every name, _ in index { listed.blocks.has(name) }) and every name, block in listed.blocks {
     index.get(name) is some(list) and has_list(contents, block, list)
   }
@@ -49,7 +49,7 @@ spec fn body_of(contents: [u8], block: Block) -> [u8] {
   if end <= contents.size { contents[block.offset..end] } else { [] }
 }
 
-pub fn encode(index: Index) -> Encoded {
+pub fn encode(index: Elements) -> Encoded {
   claim stores(result.contents, result.directory, index)
 
   var contents = List<u8>(), listed = Directory {}
@@ -80,12 +80,12 @@ fn add_block(edit contents: List<u8>, body: [u8]) -> Block {
 }
 
 // Returns the part of the index that has these names.
-pub fn read(file: io.File, directory: Block, names: [Name]) -> Index {
+pub fn read(file: io.File, directory: Block, names: [Name]) -> Elements {
   claim never uses files except [files.read]
 
   // A sound file is never called damaged, and gives each name's list as it was written.
   claim every contents: List<u8> {
-    every whole: Index {
+    every whole: Elements {
       if io.holds(file.name, contents) and stores(contents, directory, whole) {
         fails io.Error or (succeeds and every name in names { tree.agree_on(name, result, whole) })
       }
@@ -99,10 +99,10 @@ pub fn read(file: io.File, directory: Block, names: [Name]) -> Index {
     names.filter_map(name => if name is :exact(text) { text } else { none })
   }
 
-  var index = Index()
+  var index = Elements()
   for at, name in wanted {
     invariant every contents: List<u8> {
-      every whole: Index {
+      every whole: Elements {
         if io.holds(file.name, contents) and stores(contents, directory, whole) {
           lists_all(listed, contents, whole)
             and (every done in wanted[..at] { index.get(done) == whole.get(done) })

@@ -1,9 +1,10 @@
-// Reads a chapter's markup, which is like XML, and lists where each element is.
+// Reads a chapter's markup, which is like XML, and lists its elements and their attributes.
 import scan
+import ./attributes { Attributes, Values }
 import ./outline { OpenElement, Outline }
 import ./tree { Index }
 
-type Parser { scanner: scan.Scanner, outline: Outline = Outline() }
+type Parser { scanner: scan.Scanner, outline: Outline = Outline(), attributes: Attributes = Map() }
   claim @outline.reached <= @scanner.offset()
 
 // Markup that is passed over, along with any tags in it.
@@ -17,12 +18,12 @@ const whitespace = ascii_set(" \t\r\n")
 
 // Returns the index of a chapter. It doesn't recurse, so elements may nest to any depth.
 pub fn index(text: Str) -> Index fails scan.ParseError {
-  claim if succeeds { tree.is_tree(result) }
+  claim if succeeds { tree.is_tree(result.elements) }
 
   var parser = Parser { scanner: scan.new(text) }
   _ = parser.scanner.eat("\u{feff}")
   parser.read_chapter()
-  parser.outline.finish()
+  Index { attributes: take parser.attributes, elements: parser.outline.finish() }
 }
 
 // Consumes the name of an element or an attribute. Queries spell names in the same way.
@@ -97,25 +98,26 @@ fn Parser.read_opening_tag(edit self) {
   start = @scanner.offset()
   if not @scanner.eat("<") { fail @scanner.error("expected an element") }
   name = read_name(edit @scanner)
-  is_empty = @read_rest_of_tag()
+  is_empty = @read_rest_of_tag(start)
   @outline.begin(name, start, @scanner.offset(), is_empty)
 }
 
-// Passes over a tag's attributes and its end. Returns true if it ends with `/>`.
-fn Parser.read_rest_of_tag(edit self) -> Bool {
+// Reads the attributes and the end of the tag at `start`. Returns true if it ends with `/>`.
+fn Parser.read_rest_of_tag(edit self, start: Size) -> Bool {
   loop {
     has_space = not @scanner.eat_while(whitespace).is_empty()
     if @scanner.eat(">") { return false }
     if @scanner.eat("/>") { return true }
     if not has_space { fail @scanner.error("expected > or />") }
-    _ = read_name(edit @scanner)
+    name = read_name(edit @scanner)
     @scanner.expect_token("=")
     @scanner.skip_while(whitespace)
-    @skip_quoted_value()
+    value = @read_quoted_value()
+    @attributes.get_or_insert(name, Values()).add(start, value)
   }
 }
 
-fn Parser.skip_quoted_value(edit self) {
+fn Parser.read_quoted_value(edit self) -> Text {
   start = @scanner.offset()
   quote = if @scanner.rest.starts_with("'") { "'" } else { "\"" }
   if not @scanner.eat(quote) { fail @scanner.error("expected a value in quotes") }
@@ -125,6 +127,8 @@ fn Parser.skip_quoted_value(edit self) {
   if value.has('<') or not @scanner.eat(quote) {
     fail @scanner.error_at(start, "this quote isn't closed before the next < or the end")
   }
+
+  attributes.read_value(value)
 }
 
 fn Parser.read_closing_tag(edit self, innermost: OpenElement) {

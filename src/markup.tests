@@ -1,7 +1,7 @@
 import ./model { Stroke, Tag }
 
 fn places(text: Str, name: Str) -> List<(Int, Int, Int)> {
-  by_name = index(text)
+  by_name = index(text).elements
   list = by_name.get(name) else return []
   list.items.map(it => (Int(it.start), Int(it.end), Int(it.depth)))
 }
@@ -17,6 +17,19 @@ expect places("\u{feff}<?xml?>\n<a></a >\n<!-- end -->\n", "a") == [(11, 19, 0)]
 expect places("<a><![CDATA[<b>]]><!--<b>--><?<b>?></a>", "b") == []
 expect places(`<a x = "'>" y='"' />`, "a") == [(0, 20, 0)]
 expect places("<章><db:h-1.x/></章>", "db:h-1.x") == [(5, 16, 1)]
+
+fn values(text: Str, name: Str) -> List<(Int, Text)> {
+  by_name = index(text).attributes
+  list = by_name.get(name) else return []
+  list.items.map(it => (Int(it.start), it.value))
+}
+
+test "each attribute is listed under its name, with its element's start" {
+  text = `<a k="1" K = '"&lt;'><b/><b k='' x:k="3" k="2"/><!-- <c k="4"/> --> k="5"</a>`
+  expect values(text, "k") == [(0, "1"), (25, "")]
+  expect values(text, "K") == [(0, "\"<")] and values(text, "x:k") == [(25, "3")]
+  expect index(text).attributes.size == 3
+}
 
 test "bad markup is refused, with its place" {
   expect refusal("") == "1:1: expected an element"
@@ -53,8 +66,8 @@ test "a changed byte never gives a span that isn't a tag" (position: u8, byte: u
   var damaged = copy "<?x?><a k='v'><!--c--><b/>é<![CDATA[<]]><a></a></a>".bytes
   damaged[Int(position) % damaged.size] = byte
   text = damaged.utf8_lossy()
-  by_name = index(text) catch scan.ParseError(_) { return }
-  for name, list in by_name {
+  whole = index(text) catch scan.ParseError(_) { return }
+  for name, list in whole.elements {
     for it in list.items {
       expect text[it.start..it.end].starts_with("<{name}") and text[..it.end].ends_with(">")
     }

@@ -1,6 +1,6 @@
 // Builds a chapter's index from its tags, as they're read, and proves that the result is a tree.
 import ./entries { Entries, Entry, is_in_document_order }
-import ./tree { Index, follows, is_element, is_tree }
+import ./tree { Elements, follows, is_element, is_tree }
 
 // An element whose closing tag hasn't come yet. `position` is its place in its name's list.
 pub data OpenElement { name: Str, start: Size, position: Size }
@@ -73,11 +73,11 @@ pub fn Outline.close(edit self, end: Size) {
   @reached = proof_only(end)
 }
 
-pub fn Outline.finish(take self) -> Index {
+pub fn Outline.finish(take self) -> Elements {
   proved require @reached > 0 and @open.is_empty()
   claim is_tree(result)
 
-  index_of(take @lists)
+  elements_of(take @lists)
 }
 
 fn add_entry(edit lists: Lists, name: Str, entry: Entry) -> Size {
@@ -113,21 +113,21 @@ fn move_end(edit lists: Lists, name: Str, position: Size, end: Size) {
   list[position].end = end
 }
 
-fn index_of(take lists: Lists) -> Index {
+fn elements_of(take lists: Lists) -> Elements {
   proved require every _, list in lists { is_in_document_order(list) }
   claim every it: Entry { is_element(result, it) == is_listed(old lists, it) }
 
-  var index = Index()
+  var elements = Elements()
   spec var count = 0  // A loop that takes a Map has no position for its invariants to name.
   for name, items in take lists {
-    invariant every done, list in index { (old lists).get(done) == list.items }
-    invariant every i in 0..count { index.has((old lists).entry_list()[i].key) }
+    invariant every done, list in elements { (old lists).get(done) == list.items }
+    invariant every i in 0..count { elements.has((old lists).entry_list()[i].key) }
 
-    index[name] = Entries(items)
+    elements[name] = Entries(items)
     spec count += 1
   }
 
-  index
+  elements
 }
 
 // The rest are the terms of Outline's claims.

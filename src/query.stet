@@ -93,16 +93,16 @@ fn names_in_condition(condition: Condition) -> Set<Name> {
 // needed.
 type Source { index: read Index, all: Entries? }
   claim if @all is some(list) {
-    every it: Entry { list.items.has(it) == tree.is_element(@index, it) }
+    every it: Entry { list.items.has(it) == tree.is_element(@index.elements, it) }
   }
 
 const no_entries = Entries()
 
 fn Source.named(self, name: Name) -> read Entries {
-  claim every it: Entry { result.items.has(it) == has_name(@index, it, name) }
+  claim every it: Entry { result.items.has(it) == has_name(@index.elements, it, name) }
 
   match name {
-    :exact(text) => @index.get(text) else no_entries
+    :exact(text) => @index.elements.get(text) else no_entries
     :wildcard => @all else panic("the lists are merged for a path that has a *")
   }
 }
@@ -114,7 +114,7 @@ pub fn answer(steps: Query, index: Index) -> Entries {
 
   source = Source {
     index,
-    all: if names_in(steps).has(:wildcard) { tree.all_entries(index) } else { none },
+    all: if names_in(steps).has(:wildcard) { tree.all_entries(index.elements) } else { none },
   }
 
   var found = meeting(first_step(steps[0], source), steps[0].conditions, source)
@@ -211,7 +211,7 @@ pub spec fn is_match(it: Entry, steps: [Step], index: Index) -> Bool {
 }
 
 spec fn fits(it: Entry, step: Step, index: Index) -> Bool {
-  has_name(index, it, step.name)
+  has_name(index.elements, it, step.name)
     and every condition in step.conditions { meets(it, condition, index) }
 }
 
@@ -255,7 +255,7 @@ spec fn condition_mentions(condition: Condition, name: Name) -> Bool {
 // So a query may leave the rest of an index unread.
 pub proof fn other_names_are_ignored(steps: [Step], part: Index, whole: Index) {
   require every name: Name {
-    if mentions(steps, name) { tree.agree_on(name, part, whole) }
+    if mentions(steps, name) { tree.agree_on(name, part.elements, whole.elements) }
   }
 
   claim every it: Entry { is_match(it, steps, part) == is_match(it, steps, whole) }

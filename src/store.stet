@@ -28,7 +28,7 @@ Problem is Shown {
 
 // Makes `index` the chapter's new generation, which is durable when this returns.
 pub fn load(folder: Path, name: ChapterName, index: Index) -> Generation {
-  proved require tree.is_tree(index)  // The joins' answers only mean something in a tree.
+  proved require tree.is_tree(index.elements)  // The joins' answers only mean something in a tree.
 
   // It builds on this book's catalog as it is once it has the lock, and writes only to this book.
   claim io.lock.calls.size <= 1
@@ -51,7 +51,7 @@ pub fn load(folder: Path, name: ChapterName, index: Index) -> Generation {
       now.chapters.get(name) is some(added)
         and last write_index(_, number, contents, _) returned _
         and number == added.number
-        and index_file.stores(contents, added.directory, index)
+        and index_file.stores(contents, added.directory, index.elements)
     }
   }
 
@@ -72,8 +72,8 @@ pub fn load(folder: Path, name: ChapterName, index: Index) -> Generation {
 
   claim if fails Problem(_) { write_index never called and commit never called }
 
-  file = index_file.encode(index)
-  element_count = index.map((_, list) => list.items.size).sum()
+  file = index_file.encode(index.elements)
+  element_count = index.elements.map((_, list) => list.items.size).sum()
 
   io.make_folders(folder) catch io.Error { reason: :not_folder, .. } { fail not_folder(folder) }
   lock = lock_to_write(folder)
@@ -211,7 +211,7 @@ fn find_in(folder: Path, generation: Generation, path: Query) -> Entries {
   part = read_index(folder, generation, query.names_in(path).keys())
   prove every whole: Index {
     if every name: Name {
-      if query.mentions(path, name) { tree.agree_on(name, part, whole) }
+      if query.mentions(path, name) { tree.agree_on(name, part.elements, whole.elements) }
     } {
       every it: Entry {
         query.is_match(it, path, part) == query.is_match(it, path, whole)
@@ -263,7 +263,7 @@ spec fn are_matches(found: Entries, path: Query, folder: Path, generation: Gener
 // Every read of the generation's file has agreed with `contents`, which holds the index `whole`.
 spec fn is_as_saved(folder: Path, generation: Generation, contents: [u8], whole: Index) -> Bool {
   io.holds(index_path(folder, generation.number).display(), contents)
-    and index_file.stores(contents, generation.directory, whole)
+    and index_file.stores(contents, generation.directory, whole.elements)
 }
 
 fn lock_to_write(folder: Path) -> io.Lock {
@@ -328,9 +328,11 @@ fn read_catalog(folder: Path) -> Catalog? {
 fn read_index(folder: Path, generation: Generation, names: [Name]) -> Index {
   path = index_path(folder, generation.number)
   file = io.open(path) catch io.Error { reason: :missing, .. } { fail damaged(path) }
-  index_file.read(file, generation.directory, names) catch index_file.Damaged(_) {
+  elements = index_file.read(file, generation.directory, names) catch index_file.Damaged(_) {
     fail damaged(path)
   }
+
+  Index { elements, attributes: Map() }
 }
 
 fn write_index(folder: Path, number: Int, contents: [u8], _lock: io.Lock) {

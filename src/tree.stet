@@ -1,51 +1,54 @@
 // A chapter's index, and what it takes for its spans and depths to describe a tree.
+import ./attributes { Attributes }
 import ./entries { Entries, Entry, is_ancestor, is_parent }
 
+pub data Index { elements: Elements, attributes: Attributes }
+
 // Each element name's entries.
-pub type Index = Map<Text, Entries>
+pub type Elements = Map<Text, Entries>
 
 // What a step of a path calls its elements. The wildcard, `*`, stands for any name.
 pub type Name = exact(Text) | wildcard
 
 // Merges the lists of all the names. The index has no such list, as it would double each file's
 // size.
-pub fn all_entries(index: Index) -> Entries {
-  claim every it: Entry { result.items.has(it) == is_element(index, it) }
+pub fn all_entries(elements: Elements) -> Entries {
+  claim every it: Entry { result.items.has(it) == is_element(elements, it) }
 
   var items = List<Entry>()
-  for _, list in index { items.extend(list.items) }
+  for _, list in elements { items.extend(list.items) }
   items.sort_by_int(it => it.start)
   Entries(items)
 }
 
-pub spec fn has_name(index: Index, entry: Entry, name: Name) -> Bool {
+pub spec fn has_name(elements: Elements, entry: Entry, name: Name) -> Bool {
   match name {
-    :exact(text) => index.get(text) is some(list) and list.items.has(entry)
-    :wildcard => is_element(index, entry)
+    :exact(text) => elements.get(text) is some(list) and list.items.has(entry)
+    :wildcard => is_element(elements, entry)
   }
 }
 
 // Part of an index is as good as the whole, for finding the elements with this name.
-pub spec fn agree_on(name: Name, part: Index, whole: Index) -> Bool {
+pub spec fn agree_on(name: Name, part: Elements, whole: Elements) -> Bool {
   every it: Entry { has_name(part, it, name) == has_name(whole, it, name) }
 }
 
-pub spec fn is_element(index: Index, entry: Entry) -> Bool {
-  any _, list in index { list.items.has(entry) }
+pub spec fn is_element(elements: Elements, entry: Entry) -> Bool {
+  any _, list in elements { list.items.has(entry) }
 }
 
 // The first element has depth 0. Every other has a parent, and no two spans partly overlap.
-pub spec fn is_tree(index: Index) -> Bool {
-  has_root = any root: Entry { is_element(index, root) and root.depth == 0 }
+pub spec fn is_tree(elements: Elements) -> Bool {
+  has_root = any root: Entry { is_element(elements, root) and root.depth == 0 }
   has_root and every it: Entry {
-    if is_element(index, it) { fits_in(index, it) }
+    if is_element(elements, it) { fits_in(elements, it) }
   }
 }
 
-spec fn fits_in(index: Index, it: Entry) -> Bool {
-  has_parent = any outer: Entry { is_element(index, outer) and is_parent(outer, it) }
+spec fn fits_in(elements: Elements, it: Entry) -> Bool {
+  has_parent = any outer: Entry { is_element(elements, outer) and is_parent(outer, it) }
   follows_all = every other: Entry {
-    if is_element(index, other) and other.start <= it.start { other == it or follows(other, it) }
+    if is_element(elements, other) and other.start <= it.start { other == it or follows(other, it) }
   }
 
   it.start < it.end and (it.depth == 0 or has_parent) and follows_all
@@ -59,25 +62,25 @@ pub spec fn follows(earlier: Entry, later: Entry) -> Bool {
 
 // The joins go by depths. To an editor, a parent is the nearest element around another, and the
 // outermost element is the one with none around it. In a tree, those are the same.
-pub proof fn parent_is_nearest_ancestor(index: Index, outer: Entry, inner: Entry) {
-  require is_tree(index) and is_element(index, outer) and is_element(index, inner)
+pub proof fn parent_is_nearest_ancestor(elements: Elements, outer: Entry, inner: Entry) {
+  require is_tree(elements) and is_element(elements, outer) and is_element(elements, inner)
   claim is_parent(outer, inner)
     == (is_ancestor(outer, inner) and not any between: Entry {
-      is_element(index, between) and is_ancestor(outer, between) and is_ancestor(between, inner)
+      is_element(elements, between) and is_ancestor(outer, between) and is_ancestor(between, inner)
     })
 }
 
-pub proof fn depth_0_is_around_all_others(index: Index, root: Entry, other: Entry) {
-  require is_tree(index) and is_element(index, root) and is_element(index, other)
+pub proof fn depth_0_is_around_all_others(elements: Elements, root: Entry, other: Entry) {
+  require is_tree(elements) and is_element(elements, root) and is_element(elements, other)
   require root.depth == 0 and other != root
   claim is_ancestor(root, other) and other.depth > 0
   decreases other.depth
 
   prove every parent: Entry {
-    if is_element(index, parent) and is_parent(parent, other) and parent != root {
+    if is_element(elements, parent) and is_parent(parent, other) and parent != root {
       is_ancestor(root, parent)
     }
   } by {
-    depth_0_is_around_all_others(index, root, parent)
+    depth_0_is_around_all_others(elements, root, parent)
   }
 }
