@@ -2,7 +2,7 @@
 import bytes { Bytes }
 import crc
 import system { raw_name_bytes }
-import ./index_file { Block }
+import ./index_file { Block, Directories }
 import ./name_order
 
 // Names are printed as a column of a line, so they can't hold tabs or line breaks. A name is an
@@ -11,8 +11,17 @@ pub type ChapterName = Text
   where not it.is_empty() and it.bytes.all(byte => byte >= ' ' and byte != 0x7f),
     "can't be empty or have control characters"
 
-// One load of one chapter. `directory` is where to start reading its index file.
-pub data Generation { number: Int, element_count: Size, directory: Block }
+// One load of one chapter. The directories are where to start reading its index file.
+pub data Generation {
+  number: Int,
+  element_count: Size,
+  directory: Block,
+  attribute_directory: Block? = none,  // This is none if the load didn't keep attributes.
+}
+
+pub fn Generation.directories(self) -> Directories {
+  Directories { elements: @directory, attributes: @attribute_directory }
+}
 
 pub type Catalog {
   pub readonly last_number: Int = 0,
@@ -32,14 +41,21 @@ pub fn Catalog.put(
   edit self,
   name: ChapterName,
   element_count: Size,
-  directory: Block,
+  directories: Directories,
 ) -> Generation {
-  claim result == Generation { number: old @last_number + 1, element_count, directory }
+  claim result.number == old @last_number + 1
+  claim result.element_count == element_count and result.directories() == directories
   claim @last_number == result.number and not (old self).uses_number(result.number)
   claim @chapters.get(name) == result and @differs_only_in(name, old self)
 
   @last_number += 1
-  generation = Generation { number: @last_number, element_count, directory }
+  generation = Generation {
+    number: @last_number,
+    element_count,
+    directory: directories.elements,
+    attribute_directory: directories.attributes,
+  }
+
   @chapters[name] = generation
   generation
 }

@@ -5,7 +5,10 @@ const block = Block { offset: 7, size: 9, checksum: 11 }
 
 fn catalog_of(names: [ChapterName]) -> Catalog {
   var catalog = Catalog()
-  for name in names { _ = catalog.put(name, 1, block) }
+  for name in names {
+    _ = catalog.put(name, 1, Directories { elements: block, attributes: block })
+  }
+
   catalog
 }
 

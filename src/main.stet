@@ -111,7 +111,9 @@ fn find(book: Path, path: Str, options: QueryOptions) {
 fn read_path(argument: Str) -> query.Query {
   path = raw_name_bytes(argument).into_text() else fail Refused { message: "the path isn't UTF-8" }
   query.parse(path) catch e {
-    fail Refused { message: "column {e.column} of the path: {e.message}" }
+    // A value may have a line break in it, after which `e.column` starts again.
+    column = path[..e.offset].char_count() + 1
+    fail Refused { message: "column {column} of the path: {e.message}" }
   }
 }
 
@@ -152,7 +154,7 @@ fn summary(name: ChapterName, generation: Generation) -> List<u8> {
 }
 
 fn run(command: Command) {
-  claim if fails Refused(_) or fails store.Problem(_) {
+  claim if fails Refused(_) or fails store.Problem(_) or fails store.OldChapters(_) {
     store.write_index never called and store.commit never called
   }
 
@@ -204,11 +206,24 @@ fn main() -> u8 {
       Refused(refused) =>
         io.report(refused_code, "chapters: {system.unquoted_line(refused.message)}")
       store.Problem(problem) => io.report(exit_code(problem), "chapters: {problem}")
+      store.OldChapters(chapters) => report_old(chapters.names)
       io.Error(error) => io.report(storage_code, "chapters: {error}")
     }
   }
 
   0
+}
+
+fn report_old(names: [ChapterName]) -> u8 {
+  for name in names {
+    _ = Stderr.write(concat([
+      "chapters: load chapter ",
+      raw_name_bytes(name),
+      " again, as its attributes weren't kept\n",
+    ]))
+  }
+
+  refused_code
 }
 
 table exit_code(problem: store.Problem) -> u8 {

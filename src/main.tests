@@ -83,6 +83,13 @@ test "a query reads the lists that only its conditions name" with scenarios {
   })
 }
 
+test "a refused path's column counts characters, even past a line break" with scenarios {
+  with_book(() => {
+    expect run_command("query book 's[@k=\"é\n\"'")
+      == failure(1, "column 10 of the path: expected ]")
+  })
+}
+
 // Generated paths are short and have few names, so they wouldn't notice a list that wasn't read.
 test "a long path finds its match, and every one of its names counts" with scenarios {
   names = List.filled_by(40, at => "n{at}")
@@ -184,14 +191,48 @@ const saved_index: List<Text> = [
   "0e416e8387ab02c7fcfa1bd382ed84181c11",
 ]
 
+fn write_hex(path: Str, lines: [Text]) {
+  write_file(path, codec.from_hex(lines.join("")) else panic("it's hex"))
+}
+
 test "a book that an earlier version saved can be read and added to" with scenarios {
   with_tool(() => {
-    write_file("book/catalog", codec.from_hex(saved_catalog.join("")) else panic("it's hex"))
-    write_file("book/1.index", codec.from_hex(saved_index.join("")) else panic("it's hex"))
+    write_hex("book/catalog", saved_catalog)
+    write_hex("book/1.index", saved_index)
     expect output("load book b first") == "b\t2\t5\n"
     expect output("query book s/t/n") == "a\t6\t10\t2\na\t10\t14\t2\nb\t9\t13\t3\n"
     expect output("query book '*[not(t)]' --chapter a")
       == "a\t3\t18\t1\na\t6\t10\t2\na\t10\t14\t2\n"
+  })
+}
+
+// The last version that kept no attributes saved this, for the second draft as chapters 10 and 9.
+const old_catalog: List<Text> = [
+  "6368617074657220636174616c6f6720310af5258f3b827f107a4602644231308319244833766b83",
+  "87ab02c7fcfa1ba42efc5e182d1835040141398319244833766b8387ab02c7fcfa1ba42efc5e182d",
+  "18350402",
+]
+
+fn with_old_book(scene: fn()) {
+  with_tool(() => {
+    write_hex("book/catalog", old_catalog)
+    for number in [1, 2] { write_hex("book/{number}.index", saved_index) }
+    scene()
+  })
+}
+
+fn load_again(names: [Str]) -> CommandResult {
+  lines = names.map(name => "chapters: load chapter {name} again, as its attributes weren't kept\n")
+  CommandResult { exit_code: 1, stderr: lines.join("") }
+}
+
+test "a path with an attribute anywhere names each old chapter that it covers" with scenarios {
+  path = each("n[@k]", "n[not(@k)]", `s[@k="q"]//n`, "s[t[not(.//*[@k])]]", "absent[@k]")
+  with_old_book(() => {
+    expect run_command("query book '{path}'") == load_again(["9", "10"])
+    expect run_command("query book '{path}' --count") == load_again(["9", "10"])
+    expect run_command("query book '{path}' --chapter 10") == load_again(["10"])
+    expect run_command("query book '{path}' --chapter 8") == failure(1, "there is no chapter 8")
   })
 }
 
@@ -213,7 +254,7 @@ test "a damaged or lost index is reported, and a new load mends it" with scenari
 test "whichever byte of a book is changed, a command is right or says so" with scenarios {
   path = each("book/catalog", "book/1.index", "book/2.index")
   with_book(() => {
-    commands = state + ["query book s//t/n"]
+    commands = state + ["query book s//t/n", "query book 's//t/n[not(@k)]'"]
     answers = commands.map(command => CommandResult { stdout: output(command) })
     reported = failure(3, "\"{path}\" is damaged or missing")
     contents = read_file_bytes(path) else panic("the book has this file")

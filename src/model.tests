@@ -5,10 +5,32 @@ import random
 // With so few names, elements of one name often nest.
 pub type Tag = a | b | c
 
-// One step in writing a chapter.
-pub type Stroke = open(Tag) | empty(Tag) | close | text | comment
+// A value as a chapter has it, and as a path asks for it. Some are written differently, but mean
+// the same.
+pub table Value | written: Str | meant: Str {
+  blank         | ""           | ""
+  letter        | "q"          | "q"
+  reference     | "&#x71;"     | "q"
+  brackets      | "/>]"        | "/>]"
+  spaced        | "q "         | "q "
+  broken        | "q\r\n"      | "q "
+  escaped       | "&amp;#x71;" | "&#x71;"
+}
 
-pub data Element { tag: Tag, start: Size, end: Size, depth: Size, parent: Size? }
+// An attribute. Its names are the same few as the elements', so a tag often repeats one.
+pub data Label { key: Tag, value: Value }
+
+// One step in writing a chapter.
+pub type Stroke = open(Tag, List<Label>) | empty(Tag, List<Label>) | close | text | comment
+
+pub data Element {
+  tag: Tag,
+  labels: List<Label>,
+  start: Size,
+  end: Size,
+  depth: Size,
+  parent: Size?,
+}
 
 // `elements` are in the order that they were opened.
 pub data Chapter { markup: Text = "", elements: List<Element> = [] }
@@ -16,16 +38,16 @@ pub data Chapter { markup: Text = "", elements: List<Element> = [] }
 // Writes the strokes inside one outermost element, and closes whatever they leave open.
 pub fn write_chapter(root: Tag, strokes: [Stroke]) -> Chapter {
   var chapter = Chapter {}, open = List<Size>()
-  chapter.begin(root, edit open)
+  chapter.begin(root, [], edit open)
   chapter.markup.add(">")
   for stroke in strokes {
     match stroke {
-      :open(tag) => {
-        chapter.begin(tag, edit open)
+      :open(tag, labels) => {
+        chapter.begin(tag, labels, edit open)
         chapter.markup.add(" id='/>'>")
       }
-      :empty(tag) => {
-        chapter.begin(tag, edit open)
+      :empty(tag, labels) => {
+        chapter.begin(tag, labels, edit open)
         chapter.finish("/>", edit open)
       }
       :close => if open.size > 1 { chapter.close(edit open) }
@@ -38,9 +60,10 @@ pub fn write_chapter(root: Tag, strokes: [Stroke]) -> Chapter {
   chapter
 }
 
-fn Chapter.begin(edit self, tag: Tag, edit open: List<Size>) {
+fn Chapter.begin(edit self, tag: Tag, labels: [Label], edit open: List<Size>) {
   @elements.push(Element {
     tag,
+    labels,
     start: @markup.size,
     end: 0,
     depth: open.size,
@@ -49,6 +72,7 @@ fn Chapter.begin(edit self, tag: Tag, edit open: List<Size>) {
 
   open.push(@elements.size - 1)
   @markup.add("<{tag.name}")
+  for label in labels { @markup.add(" {label.key.name}='{label.value.written}'") }
 }
 
 fn Chapter.close(edit self, edit open: List<Size>) {
@@ -64,7 +88,7 @@ fn Chapter.finish(edit self, ending: Str, edit open: List<Size>) {
 // in place of the tag. Its checks follow in brackets.
 pub data Hop { is_child: Bool, tag: Tag, is_wild: Bool = false, checks: List<Check> = [] }
 
-pub type Check = contains(Route) | opposite(Check)
+pub type Check = labeled(Tag, Value?) | contains(Route) | opposite(Check)
 
 // Longer paths would seldom match anything.
 pub type Route = List<Hop> where 1 <= it.size <= 4
@@ -87,6 +111,8 @@ pub fn write_route(route: Route) -> Text {
 
 pub fn write_check(check: Check) -> Text {
   match check {
+    :labeled(key, none) => "@{key.name}"
+    :labeled(key, some(value)) => "@{key.name}=\"{value.meant}\""
     :contains(route) => {
       path = write_route(route)
       if route[0].is_child { path[1..] } else { ".{path}" }
@@ -121,6 +147,10 @@ fn Chapter.suits(self, hop: Hop, element: Element) -> Bool {
 
 fn Chapter.passes(self, check: Check, element: Element) -> Bool {
   match check {
+    :labeled(key, wanted) => {
+      label = element.labels.first_where(it => it.key == key) else return false
+      wanted is not some(value) or value.meant == label.value.meant
+    }
     :contains(route) => @has_inside(route, element)
     :opposite(inner) => not @passes(inner, element)
   }
@@ -142,10 +172,19 @@ pub fn draw_chapter(edit rng: random.Rng) -> Chapter {
   var strokes = List<Stroke>()
   for _ in 0..40 {
     tag = Tag.all[rng.below(3)]
-    strokes.push([Stroke.open(tag), :open(tag), :empty(tag), :close, :close][rng.below(5)])
+    labels = List.filled_by(rng.below(5), _ => draw_label(edit rng))
+    strokes.push(match rng.below(5) {
+      0 | 1 => :open(tag, labels)
+      2 => :empty(tag, labels)
+      else => :close
+    })
   }
 
   write_chapter(:a, strokes)
+}
+
+fn draw_label(edit rng: random.Rng) -> Label {
+  Label { key: Tag.all[rng.below(3)], value: Value.all[rng.below(Value.all.size)] }
 }
 
 pub fn draw_route(edit rng: random.Rng, nesting: Int) -> Route {
@@ -165,8 +204,11 @@ pub fn draw_route(edit rng: random.Rng, nesting: Int) -> Route {
 }
 
 pub fn draw_check(edit rng: random.Rng, nesting: Int) -> Check {
-  match rng.below(3) {
-    0 => :opposite(draw_check(edit rng, nesting))
+  label = draw_label(edit rng)
+  match rng.below(8) {
+    0 | 1 => :opposite(draw_check(edit rng, nesting))
+    2 => :labeled(label.key, none)
+    3 => :labeled(label.key, label.value)
     else => :contains(draw_route(edit rng, nesting))
   }
 }

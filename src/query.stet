@@ -1,8 +1,9 @@
 // Path queries, such as `section//table[not(title)]/note`, and how they're answered from an index.
 import scan
+import ./attributes { Values }
 import ./entries { Entries, Entry, is_ancestor, is_parent }
 import ./markup
-import ./tree { Index, Name, has_name }
+import ./tree { Index, ListName, Name, has_name }
 
 // How a step's element is related to the one before it. For the first step, that's the chapter, or
 // in a condition, the element that has to meet it.
@@ -12,8 +13,9 @@ pub data Step { axis: Axis, name: Name, conditions: List<Condition> = [] }
 pub type Query = List<Step> where it.size > 0
 
 pub type Condition =
-  | finds(Query)         // [row/entry] or [.//note]
-  | negation(Condition)  // [not(title)]
+  | attribute(name: Text, value: Text?)  // [@type] or [@type="query"]
+  | finds(Query)                         // [row/entry] or [.//note]
+  | negation(Condition)                  // [not(title)]
 
 // How deep `[` and `not(` may nest, counted together. Only nesting recurses, here and in answering
 // a path, so a path may have any number of steps and conditions.
@@ -63,30 +65,53 @@ fn read_condition(edit scanner: scan.Scanner, nesting: Int) -> Condition fails s
     return :negation(read_enclosed(edit scanner, "not(", ")", nesting))
   }
 
+  if scanner.eat("@") {
+    name = markup.read_name(edit scanner)
+    return :attribute(name, if scanner.eat("=") { read_quoted(edit scanner) } else { none })
+  }
+
   first: Axis = if scanner.eat(".//") { :descendant } else { :child }
   :finds(read_steps(edit scanner, first, nesting))
 }
 
-// Returns the names whose lists it takes to answer a path.
-pub fn names_in(steps: [Step]) -> Set<Name> {
-  claim every name: Name { result.has(name) == mentions(steps, name) }
-
-  var names = Set<Name>()
-  for step in steps {
-    names.add(step.name)
-    for condition in step.conditions { names.add_all(names_in_condition(condition)) }
-  }
-
-  names
+// Unlike a chapter's value, this one is taken as it stands.
+fn read_quoted(edit scanner: scan.Scanner) -> Text fails scan.ParseError {
+  start = scanner.offset()
+  quote = if scanner.rest.starts_with("'") { "'" } else { "\"" }
+  if not scanner.eat(quote) { fail scanner.error("expected a value in quotes") }
+  value = scanner.eat_until_text(quote)
+  if not scanner.eat(quote) { fail scanner.error_at(start, "this quote isn't closed") }
+  value
 }
 
-fn names_in_condition(condition: Condition) -> Set<Name> {
-  claim every name: Name { result.has(name) == condition_mentions(condition, name) }
+// Returns the lists that it takes to answer a path.
+pub fn lists_in(steps: [Step]) -> Set<ListName> {
+  claim every list: ListName { result.has(list) == mentions(steps, list) }
+
+  var lists = Set<ListName>()
+  for step in steps {
+    lists.add(:element(step.name))
+    for condition in step.conditions { lists.add_all(lists_in_condition(condition)) }
+  }
+
+  lists
+}
+
+fn lists_in_condition(condition: Condition) -> Set<ListName> {
+  claim every list: ListName { result.has(list) == condition_mentions(condition, list) }
 
   match condition {
-    :finds(steps) => names_in(steps)
-    :negation(inner) => names_in_condition(inner)
+    :attribute(name, _) => Set.of([ListName.attribute(name)])
+    :finds(steps) => lists_in(steps)
+    :negation(inner) => lists_in_condition(inner)
   }
+}
+
+// Says whether the path has a condition on an attribute, however deep.
+pub fn needs_attributes(steps: [Step]) -> Bool {
+  claim result == mentions_attribute(steps)
+
+  lists_in(steps).any(list => list is :attribute(_))
 }
 
 // Where a path's steps get their lists. The one for `*` is merged just once, and only if it's
@@ -97,6 +122,7 @@ type Source { index: read Index, all: Entries? }
   }
 
 const no_entries = Entries()
+const no_values = Values()
 
 fn Source.named(self, name: Name) -> read Entries {
   claim every it: Entry { result.items.has(it) == has_name(@index.elements, it, name) }
@@ -107,14 +133,20 @@ fn Source.named(self, name: Name) -> read Entries {
   }
 }
 
+fn Source.values(self, name: Str) -> read Values { @index.attributes.get(name) else no_values }
+
 // Returns the elements at the end of the path, by one join for each step after the first. `index`
-// only needs the names that the path has.
+// only needs the lists that the path names.
 pub fn answer(steps: Query, index: Index) -> Entries {
   claim is_answer(result, steps, index)
 
   source = Source {
     index,
-    all: if names_in(steps).has(:wildcard) { tree.all_entries(index.elements) } else { none },
+    all: if lists_in(steps).has(:element(:wildcard)) {
+      tree.all_entries(index.elements)
+    } else {
+      none
+    },
   }
 
   var found = meeting(first_step(steps[0], source), steps[0].conditions, source)
@@ -172,6 +204,7 @@ fn judge(candidates: Entries, condition: Condition, source: Source) -> List<Bool
   claim every at, it in candidates.items { result[at] == meets(it, condition, source.index) }
 
   match condition {
+    :attribute(name, value) => source.values(name).are_on(candidates, value)
     :finds(steps) => follow(candidates, steps, source)
     :negation(inner) => judge(candidates, inner, source).map(is_met => not is_met)
   }
@@ -217,6 +250,7 @@ spec fn fits(it: Entry, step: Step, index: Index) -> Bool {
 
 spec fn meets(it: Entry, condition: Condition, index: Index) -> Bool {
   match condition {
+    :attribute(name, value) => tree.has_attribute(index.attributes, it, name, value)
     :finds(steps) => leads_through(it, steps, 0, index)
     :negation(inner) => not meets(it, inner, index)
   }
@@ -239,23 +273,29 @@ spec fn is_related(outer: Entry, axis: Axis, inner: Entry) -> Bool {
   }
 }
 
-pub spec fn mentions(steps: [Step], name: Name) -> Bool {
+pub spec fn mentions(steps: [Step], list: ListName) -> Bool {
   any step in steps {
-    step.name == name or any condition in step.conditions { condition_mentions(condition, name) }
+    list == :element(step.name)
+      or any condition in step.conditions { condition_mentions(condition, list) }
   }
 }
 
-spec fn condition_mentions(condition: Condition, name: Name) -> Bool {
+spec fn condition_mentions(condition: Condition, list: ListName) -> Bool {
   match condition {
-    :finds(steps) => mentions(steps, name)
-    :negation(inner) => condition_mentions(inner, name)
+    :attribute(name, _) => list == :attribute(name)
+    :finds(steps) => mentions(steps, list)
+    :negation(inner) => condition_mentions(inner, list)
   }
+}
+
+pub spec fn mentions_attribute(steps: [Step]) -> Bool {
+  any list: ListName { list is :attribute(_) and mentions(steps, list) }
 }
 
 // So a query may leave the rest of an index unread.
 pub proof fn other_names_are_ignored(steps: [Step], part: Index, whole: Index) {
-  require every name: Name {
-    if mentions(steps, name) { tree.agree_on(name, part.elements, whole.elements) }
+  require every list: ListName {
+    if mentions(steps, list) { tree.agree_on(list, part, whole) }
   }
 
   claim every it: Entry { is_match(it, steps, part) == is_match(it, steps, whole) }

@@ -78,6 +78,41 @@ test "a bad condition is refused, with its place" {
   for path in ["a[b]]", "a[b]c", "a[b] [c]"] { expect refusal(path) == "5: expected / or //" }
 }
 
+test "a condition asks for an attribute, or for its exact value" {
+  text = `<s k="q"><n k=""/><n k="q" v="1"/><n k="Q"/><n v="q"><k/></n></s>`
+  expect starts("n[@k]", text) == [9, 18, 34] and starts("n[not(@k)]", text) == [44]
+  expect starts(`n[@k="q"]`, text) == [18] and starts("*[@k='q']", text) == [0, 18]
+  expect starts("n[@k='']", text) == [9] and starts("n[not(@k='')]", text) == [18, 34, 44]
+  expect starts("n[@k][@v]", text) == [18] and starts("s[n[@v='q']/k]", text) == [0]
+  expect starts("n[@K]", text) == [] and starts("s[not(@x)]", text) == [0]
+}
+
+test "whatever is between a path's quotes is taken as it stands" {
+  text = `<s><n k="a/b])"/><n k="&lt;"/><n k="&amp;lt;"/><n k="'&#9;"/><n k='" '/></s>`
+  expect starts("n[@k='a/b])']", text) == [3]
+  expect starts("n[@k='<']", text) == [17] and starts("n[@k='&lt;']", text) == [30]
+  expect starts("n[@k=\"'\t\"]", text) == [47] and starts(`n[@k="' "]`, text) == []
+  expect starts(`n[@k='" ']`, text) == [61] and starts("n[@k='\"\t']", text) == []
+}
+
+test "a bad condition on an attribute is refused, with its place" {
+  for path in ["a[@]", "a[@*]", "a[@ k]", "a[@='v']"] {
+    expect refusal(path) == "4: expected a name"
+  }
+
+  for path in ["a[@k ='v']", "a[@k!='v']", "a[@k/b]", "a[@k[b]]"] {
+    expect refusal(path) == "5: expected ]"
+  }
+
+  for path in ["a[@k=]", "a[@k=v]", "a[@k= 'v']"] {
+    expect refusal(path) == "6: expected a value in quotes"
+  }
+
+  expect refusal(`a[@k='v"]`) == "6: this quote isn't closed"
+  expect refusal("a[@k='v''w']") == "9: expected ]"
+  expect refusal("a/@k") == "3: expected a name" and refusal("a[b/@k]") == "5: expected a name"
+}
+
 fn nested(opener: Str, closer: Str, depth: Size) -> Text {
   "{opener.repeat(depth)}a{closer.repeat(depth)}"
 }
@@ -140,7 +175,7 @@ test "a condition and its negation give each match once between them" (seed: u32
 
 // Generated chapters are seldom deep, so this also tries all the small ones.
 test "every path of three steps, on every chapter of six strokes" {
-  choices: List<Stroke> = [:open(:a), :open(:b), :close]
+  choices: List<Stroke> = [:open(:a, []), :open(:b, []), :close]
   hops = [false, true].flat_map(is_child => [Tag.a, Tag.b].map(tag => Hop { is_child, tag }))
   for number in 0..3.pow(6) {
     chapter = model.write_chapter(:a, List.filled_by(6, at => choices[number / 3.pow(at) % 3]))
@@ -152,7 +187,7 @@ test "every path of three steps, on every chapter of six strokes" {
 }
 
 test "every condition of two steps, on every chapter of six strokes" {
-  choices: List<Stroke> = [:open(:a), :open(:b), :close]
+  choices: List<Stroke> = [:open(:a, []), :open(:b, []), :close]
   hops = [false, true].flat_map(is_child => [Tag.a, Tag.b].map(tag => Hop { is_child, tag }))
   for number in 0..3.pow(6) {
     chapter = model.write_chapter(:a, List.filled_by(6, at => choices[number / 3.pow(at) % 3]))

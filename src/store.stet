@@ -10,7 +10,7 @@ import io
 import ./catalog { Catalog, ChapterName, Generation }
 import ./entries { Entries, Entry }
 import ./index_file
-import ./tree { Index, Name }
+import ./tree { Index, ListName }
 import ./query { Query }
 
 pub type Problem = not_folder(Text) | no_book(Text) | no_chapter(Text) | damaged(Text)
@@ -25,6 +25,9 @@ Problem is Shown {
     }
   }
 }
+
+// A path asks about attributes, and these chapters were loaded before any were kept.
+pub data OldChapters { names: List<ChapterName> }
 
 // Makes `index` the chapter's new generation, which is durable when this returns.
 pub fn load(folder: Path, name: ChapterName, index: Index) -> Generation {
@@ -45,13 +48,15 @@ pub fn load(folder: Path, name: ChapterName, index: Index) -> Generation {
   // No index is saved before there's a catalog, so a kill can't make the catalog look lost.
   claim before write_index(_, _, _, _) { last read_catalog returned some(_) or commit returned _ }
 
-  // The file that the catalog names holds this index, at the place where the catalog says to look.
+  // The file that the catalog names holds this index, attributes and all, where the catalog says to
+  // look.
   claim before commit(_, now, _) {
     if not starts_book(now) {
       now.chapters.get(name) is some(added)
         and last write_index(_, number, contents, _) returned _
         and number == added.number
-        and index_file.stores(contents, added.directory, index.elements)
+        and index_file.stores(contents, added.directories(), index)
+        and added.attribute_directory is not none
     }
   }
 
@@ -72,13 +77,13 @@ pub fn load(folder: Path, name: ChapterName, index: Index) -> Generation {
 
   claim if fails Problem(_) { write_index never called and commit never called }
 
-  file = index_file.encode(index.elements)
+  file = index_file.encode(index)
   element_count = index.elements.map((_, list) => list.items.size).sum()
 
   io.make_folders(folder) catch io.Error { reason: :not_folder, .. } { fail not_folder(folder) }
   lock = lock_to_write(folder)
   var book = read_catalog(folder) else start_book(folder, lock)
-  generation = book.put(name, element_count, file.directory)
+  generation = book.put(name, element_count, file.directories)
   write_index(folder, generation.number, file.contents, lock)
   commit(folder, book, lock)
   clean_up(folder, book, lock)
@@ -185,6 +190,12 @@ fn find_in_book(
   }
 
   chosen = chosen_chapters(book, only)
+  if query.needs_attributes(path) {
+    names =
+      chosen.filter(chapter => chapter.1.attribute_directory is none).map(chapter => chapter.0)
+    if not names.is_empty() { fail OldChapters { names } }
+  }
+
   var found = List<(ChapterName, Entries)>()
   for at, (name, generation) in chosen {
     invariant found.size == at and every i in 0..at { found[i].0 == chosen[i].0 }
@@ -197,6 +208,7 @@ fn find_in_book(
 }
 
 fn find_in(folder: Path, generation: Generation, path: Query) -> Entries {
+  proved require generation.attribute_directory is not none or not query.mentions_attribute(path)
   claim if succeeds { are_matches(result, path, folder, generation) }
 
   // A file that's there, and is as `load` saved it, is never called damaged.
@@ -208,10 +220,10 @@ fn find_in(folder: Path, generation: Generation, path: Query) -> Entries {
     }
   }
 
-  part = read_index(folder, generation, query.names_in(path).keys())
+  part = read_index(folder, generation, query.lists_in(path).keys())
   prove every whole: Index {
-    if every name: Name {
-      if query.mentions(path, name) { tree.agree_on(name, part.elements, whole.elements) }
+    if every needed: ListName {
+      if query.mentions(path, needed) { tree.agree_on(needed, part, whole) }
     } {
       every it: Entry {
         query.is_match(it, path, part) == query.is_match(it, path, whole)
@@ -263,7 +275,7 @@ spec fn are_matches(found: Entries, path: Query, folder: Path, generation: Gener
 // Every read of the generation's file has agreed with `contents`, which holds the index `whole`.
 spec fn is_as_saved(folder: Path, generation: Generation, contents: [u8], whole: Index) -> Bool {
   io.holds(index_path(folder, generation.number).display(), contents)
-    and index_file.stores(contents, generation.directory, whole.elements)
+    and index_file.stores(contents, generation.directories(), whole)
 }
 
 fn lock_to_write(folder: Path) -> io.Lock {
@@ -325,14 +337,15 @@ fn read_catalog(folder: Path) -> Catalog? {
   catalog.decode(contents) else fail damaged(path)
 }
 
-fn read_index(folder: Path, generation: Generation, names: [Name]) -> Index {
+fn read_index(folder: Path, generation: Generation, lists: [ListName]) -> Index {
+  proved require generation.attribute_directory is not none
+    or every it in lists { it is :element(_) }
+
   path = index_path(folder, generation.number)
   file = io.open(path) catch io.Error { reason: :missing, .. } { fail damaged(path) }
-  elements = index_file.read(file, generation.directory, names) catch index_file.Damaged(_) {
+  index_file.read(file, generation.directories(), lists) catch index_file.Damaged(_) {
     fail damaged(path)
   }
-
-  Index { elements, attributes: Map() }
 }
 
 fn write_index(folder: Path, number: Int, contents: [u8], _lock: io.Lock) {

@@ -10,6 +10,9 @@ pub type Elements = Map<Text, Entries>
 // What a step of a path calls its elements. The wildcard, `*`, stands for any name.
 pub type Name = exact(Text) | wildcard
 
+// Which of an index's lists a path needs, for a step or for a condition on an attribute.
+pub type ListName = element(Name) | attribute(Text)
+
 // Merges the lists of all the names. The index has no such list, as it would double each file's
 // size.
 pub fn all_entries(elements: Elements) -> Entries {
@@ -28,9 +31,19 @@ pub spec fn has_name(elements: Elements, entry: Entry, name: Name) -> Bool {
   }
 }
 
-// Part of an index is as good as the whole, for finding the elements with this name.
-pub spec fn agree_on(name: Name, part: Elements, whole: Elements) -> Bool {
-  every it: Entry { has_name(part, it, name) == has_name(whole, it, name) }
+// The element has this attribute, and if a value is `wanted`, has just that one.
+pub spec fn has_attribute(by_name: Attributes, entry: Entry, name: Text, wanted: Text?) -> Bool {
+  by_name.get(name) is some(values) and values.is_on(entry, wanted)
+}
+
+// Part of an index is as good as the whole, for this list.
+pub spec fn agree_on(list: ListName, part: Index, whole: Index) -> Bool {
+  match list {
+    :element(name) => every it: Entry {
+      has_name(part.elements, it, name) == has_name(whole.elements, it, name)
+    }
+    :attribute(name) => part.attributes.get(name) == whole.attributes.get(name)
+  }
 }
 
 pub spec fn is_element(elements: Elements, entry: Entry) -> Bool {
