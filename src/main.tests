@@ -83,6 +83,24 @@ test "a query reads the lists that only its conditions name" with scenarios {
   })
 }
 
+test "conditions on attributes and on what's inside work together" with scenarios {
+  text = `<c><s id="a"><t><h/><n k="q"/></t><s><t><r><h/><n k='Q&amp;A' k="q"/></r></t></s></s>`
+    + "<n k=\"\"/><n v=\"a&#x2F;b]\r\n&amp;lt;&mdash;\"/></c>"
+  with_tool(() => {
+    write_file("one.xml", text)
+    expect output("load notes 1 one.xml") == "1\t1\t12\n"
+    remove_file("one.xml")
+    expect output(`query notes 's[@id="a"]//n[@k="q"]'`) == "1\t20\t30\t3\n"
+    expect output("query notes 't[not(h)]'") == "1\t37\t77\t3\n"
+    expect output(`query notes "s[.//*[h][n[@k='Q&A']]]"`) == "1\t3\t85\t1\n1\t34\t81\t2\n"
+    expect output("query notes '/c/*[not(@k)]'") == "1\t3\t85\t1\n1\t94\t129\t1\n"
+    expect output("query notes '*[not(.//s)][.//n]' --chapter 1 --count") == "4\n"
+    expect output(`query notes 'n[@v="a/b] &lt;&mdash;"]'`) == "1\t94\t129\t1\n"
+    expect run_command("query notes 's[//n]'")
+      == failure(1, "column 3 of the path: expected a name")
+  })
+}
+
 test "a refused path's column counts characters, even past a line break" with scenarios {
   with_book(() => {
     expect run_command("query book 's[@k=\"é\n\"'")
@@ -233,6 +251,38 @@ test "a path with an attribute anywhere names each old chapter that it covers" w
     expect run_command("query book '{path}' --count") == load_again(["9", "10"])
     expect run_command("query book '{path}' --chapter 10") == load_again(["10"])
     expect run_command("query book '{path}' --chapter 8") == failure(1, "there is no chapter 8")
+  })
+}
+
+test "a book may mix old and new generations" with scenarios {
+  with_old_book(() => {
+    expect output("load book 9 -", input: "<s><n k=''/><n/></s>") == "9\t3\t3\n"
+    expect output("list book") == "9\t3\t3\n10\t1\t4\n"
+    expect output("query book '*[n][not(t)]'") == "9\t0\t20\t0\n10\t3\t18\t1\n"
+    expect output("query book 'n[not(@k)]' --chapter 9") == "9\t12\t16\t1\n"
+    expect run_command("query book 'n[not(@k)]'") == load_again(["10"])
+
+    // A chapter that has no attributes isn't taken for an old one.
+    _ = output("load book 10 second")
+    expect output("query book 'n[not(@k)]' --count") == "3\n"
+  })
+}
+
+test "a damaged attribute is never taken for an absent one" with scenarios {
+  with_tool(() => {
+    _ = output("load book a -", input: "<n k='q'><n/><n k=''/></n>")
+    contents = read_file_bytes("book/1.index") else panic("the book has this file")
+    for at in 0..contents.size {
+      var changed = copy contents
+      changed[at] ^= 1
+      for damaged in [changed, copy contents[..at]] {
+        write_file("book/1.index", damaged)
+        for condition in ["@k", "not(@k)", `not(@k="q")`] {
+          expect run_command("query book 'n[{condition}]'")
+            == failure(3, `"book/1.index" is damaged or missing`)
+        }
+      }
+    }
   })
 }
 
@@ -399,6 +449,26 @@ test "whatever fails, the first load happens wholly or not at all" with scenario
 test "whatever fails, a reload leaves the whole old generation or the whole new one"
     with scenarios {
   with_book(() => check_all_or_nothing("load book a second", reads: state))
+}
+
+// The elements start at the same places in both texts, so either's attributes would fit the other.
+test "whatever fails, a chapter's elements and attributes are from one generation" with scenarios {
+  with_tool(() => {
+    _ = output("load book a -", input: "<s><n k='1'/><t j='1'/></s>")
+    check_all_or_nothing("load book a -", input: "<s><t j='2'/><n k='2'/></s>", reads: [
+      "list book",
+      "query book n",
+      "query book '*[@j]'",
+      `query book '*[@k="1"]'`,
+    ])
+  })
+}
+
+test "a query at the same time as an old chapter's load sees it as old or as new" with scenarios {
+  with_old_book(() => {
+    write_file("third", "<s><n k=''/><n/></s>")
+    check_concurrent("load book 9 third", "query book 'n[not(@k)]' --chapter 9", reads: state)
+  })
 }
 
 test "whatever fails, a chapter is deleted wholly or not at all" with scenarios {

@@ -25,6 +25,28 @@ expect_equal "$(count s//s//s)" 999998
 expect_equal "$(count s/s/s)" 999998
 expect_equal "$(count names/n123456)" 1
 
+expect_equal "$(count '*')" 3700002
+expect_equal "$(count 'names/*[not(*)]')" 200000
+expect_equal "$(count 'section[not(p)][table/note]')" 500000
+expect_equal "$(count 's[.//s//s]')" 999998
+expect_equal "$(count 's[not(.//*[*/s])]')" 3
+
+# The deepest path that's allowed, in 100,000 elements that nest.
+{ seq 100000 | sed 's|.*|<s id="&">|'; yes '</s>' | head -n 100000; } | "$PROGRAM" load ids deep -
+deepest="$(yes '*[.//' | head -n 99 | tr -d '\n')s[@id='100000']$(yes ']' | head -n 99 | tr -d '\n')"
+expect_equal "$("$PROGRAM" query ids "$deepest" --count)" 99901
+
+# A million different values, and one tag with a great many attributes and a long value.
+{
+  echo '<notes'
+  seq 200000 | sed 's|.*|a&="&"|'
+  echo "long='$(yes '&#00&amp;&' | head -n 500000)'>"
+  seq 1000000 | sed 's|.*|<note id="&"/>|'
+  echo '</notes>'
+} | "$PROGRAM" load ids wide -
+expect_equal "$("$PROGRAM" query ids '*[@id="77777"]' --count)" 2
+expect_equal "$("$PROGRAM" query ids '*[@a123456="123456"][@long]/*[not(@id="7")]' --count)" 999999
+
 # Every note has two sections around it, and still comes once and in order.
 "$PROGRAM" query book section//note > notes
 expect_equal "$(wc -l < notes | tr -d ' ')" 500000

@@ -52,7 +52,12 @@ for name in "$latin_1" "$escape"; do
   rm -r names
 done
 
-# They're in the order of those bytes too. Escaped, the Latin-1 names would come last.
+# So do values.
+printf '<a k="caf&#x10FEE9;"/>' | expect_exit 0 "$PROGRAM" load values one -
+expect_exit 0 "$PROGRAM" query values "a[@k='$escape']" --count
+expect_output '1\n'
+
+# Chapters are in the order of those bytes too. Escaped, the Latin-1 names would come last.
 for name in "$escape" "${latin_1}10" "${latin_1}2"; do
   echo '<a/>' | expect_exit 0 "$PROGRAM" load names "$name" -
 done
