@@ -27,6 +27,12 @@ pub fn Values.new() -> Values { Values {} }
 // Adds an attribute of the latest element. If its tag repeats the name, the first counts.
 pub fn Values.add(edit self, start: Size, take value: Text) {
   require @items.is_empty() or @items[@items.size - 1].start <= start
+  claim @items
+    == if (old @items).any(it => it.start == start) {
+      old @items
+    } else {
+      old @items + [Attribute { start, value: old value }]
+    }
 
   if @items.last()?.start != start { @items.push(Attribute { start, value }) }
 }
@@ -36,9 +42,24 @@ pub fn Values.are_on(self, elements: Entries, wanted: Text?) -> List<Bool> {
   claim result.size == elements.items.size
   claim every at, element in elements.items { result[at] == @is_on(element, wanted) }
 
+  prove every later in 0..@items.size {
+    every earlier in 0..later { @items[earlier].start < @items[later].start }
+  }
+
   var verdicts = List<Bool>(), passed = 0
-  for element in elements.items {
-    while passed < @items.size and @items[passed].start < element.start { passed += 1 }
+  for at, element in elements.items {
+    invariant verdicts.size == at
+    invariant every i in 0..at { verdicts[i] == @is_on(elements.items[i], wanted) }
+    invariant passed == 0
+      or at == elements.items.size
+      or @items[passed - 1].start < elements.items[at].start
+
+    while passed < @items.size and @items[passed].start < element.start {
+      invariant passed == 0 or @items[passed - 1].start < element.start
+
+      passed += 1
+    }
+
     verdicts.push(
       @items.get(passed) is some(it)
         and it.start == element.start

@@ -98,9 +98,20 @@ pub fn Entries.have_descendant_in(self, inner: Entries) -> List<Bool> {
   claim result.size == @items.size
   claim every at, outer in @items { result[at] == inner.items.any(it => is_ancestor(outer, it)) }
 
+  proof later_entries_start_later(inner.items)
   var verdicts = List.filled(@items.size, false), left = inner.items.size, nearest_end: Size? = none
   for at, outer in reverse @items {
+    invariant every i in at..@items.size {
+      verdicts[i] == inner.items.any(it => is_ancestor(@items[i], it))
+    }
+
+    invariant left == inner.items.size or at == 0 or inner.items[left].start > @items[at - 1].start
+    invariant is_nearest_end(nearest_end, inner.items[left..])
+
     while left > 0 and inner.items[left - 1].start > outer.start {
+      invariant left == inner.items.size or inner.items[left].start > outer.start
+      invariant is_nearest_end(nearest_end, inner.items[left..])
+
       left -= 1
       next = inner.items[left]
       nearest_end = min(nearest_end else next.end, next.end)
@@ -118,10 +129,21 @@ pub fn Entries.have_child_in(self, inner: Entries) -> List<Bool> {
   claim result.size == @items.size
   claim every at, outer in @items { result[at] == inner.items.any(it => is_parent(outer, it)) }
 
+  proof later_entries_start_later(inner.items)
   var verdicts = List.filled(@items.size, false), left = inner.items.size
   var nearest_ends = Map<Int, Size>()
   for at, outer in reverse @items {
+    invariant every i in at..@items.size {
+      verdicts[i] == inner.items.any(it => is_parent(@items[i], it))
+    }
+
+    invariant left == inner.items.size or at == 0 or inner.items[left].start > @items[at - 1].start
+    invariant are_nearest_ends(nearest_ends, inner.items[left..])
+
     while left > 0 and inner.items[left - 1].start > outer.start {
+      invariant left == inner.items.size or inner.items[left].start > outer.start
+      invariant are_nearest_ends(nearest_ends, inner.items[left..])
+
       left -= 1
       next = inner.items[left]
       edit nearest_end = nearest_ends.get_or_insert(next.depth, next.end)
@@ -155,6 +177,18 @@ spec fn is_furthest_end(end: Int, items: [Entry]) -> Bool {
 
 spec fn are_furthest_ends(ends: Map<Int, Size>, items: [Entry]) -> Bool {
   (every it in items { ends.get(it.depth) is some(end) and it.end <= end })
+    and every depth, end in ends {
+      any it in items { it.depth == depth and it.end == end }
+    }
+}
+
+spec fn is_nearest_end(nearest: Size?, items: [Entry]) -> Bool {
+  end = nearest else return items.is_empty()
+  (every it in items { end <= it.end }) and any it in items { it.end == end }
+}
+
+spec fn are_nearest_ends(ends: Map<Int, Size>, items: [Entry]) -> Bool {
+  (every it in items { ends.get(it.depth) is some(end) and end <= it.end })
     and every depth, end in ends {
       any it in items { it.depth == depth and it.end == end }
     }

@@ -89,9 +89,29 @@ pub fn lists_in(steps: [Step]) -> Set<ListName> {
   claim every list: ListName { result.has(list) == mentions(steps, list) }
 
   var lists = Set<ListName>()
-  for step in steps {
-    lists.add(:element(step.name))
-    for condition in step.conditions { lists.add_all(lists_in_condition(condition)) }
+  for at, step in steps {
+    invariant every list: ListName {
+      lists.has(list) == any i in 0..at { step_mentions(steps[i], list) }
+    }
+
+    lists.add_all(lists_in_step(step))
+  }
+
+  lists
+}
+
+fn lists_in_step(step: Step) -> Set<ListName> {
+  claim every list: ListName { result.has(list) == step_mentions(step, list) }
+
+  var lists = Set.of([ListName.element(step.name)])
+  for at, condition in step.conditions {
+    invariant every list: ListName {
+      lists.has(list)
+        == (list == :element(step.name)
+          or any i in 0..at { condition_mentions(step.conditions[i], list) })
+    }
+
+    lists.add_all(lists_in_condition(condition))
   }
 
   lists
@@ -140,6 +160,13 @@ fn Source.values(self, name: Str) -> read Values { @index.attributes.get(name) e
 pub fn answer(steps: Query, index: Index) -> Entries {
   claim is_answer(result, steps, index)
 
+  // However elements nest, a reader of the answer never sees one twice, or has to go back.
+  claim every later in 0..result.items.size {
+    every earlier in 0..later { result.items[earlier].start < result.items[later].start }
+  } by {
+    entries.later_entries_start_later(result.items)
+  }
+
   source = Source {
     index,
     all: if lists_in(steps).has(:element(:wildcard)) {
@@ -161,6 +188,12 @@ pub fn answer(steps: Query, index: Index) -> Entries {
 }
 
 fn first_step(step: Step, source: Source) -> Entries {
+  claim every it: Entry {
+    result.items.has(it)
+      == (has_name(source.index.elements, it, step.name)
+        and (step.axis == :descendant or it.depth == 0))
+  }
+
   candidates = source.named(step.name)
   match step.axis {
     :child => candidates.outermost()
@@ -169,6 +202,12 @@ fn first_step(step: Step, source: Source) -> Entries {
 }
 
 fn next_step(outer: Entries, step: Step, source: Source) -> Entries {
+  claim every it: Entry {
+    result.items.has(it)
+      == (has_name(source.index.elements, it, step.name)
+        and any above in outer.items { is_related(above, step.axis, it) })
+  }
+
   candidates = source.named(step.name)
   match step.axis {
     :child => candidates.children_of(outer)
@@ -177,6 +216,11 @@ fn next_step(outer: Entries, step: Step, source: Source) -> Entries {
 }
 
 fn meeting(take candidates: Entries, conditions: [Condition], source: Source) -> Entries {
+  claim every it: Entry {
+    result.items.has(it)
+      == ((old candidates).items.has(it) and meets_all(it, conditions, source.index))
+  }
+
   if conditions.is_empty() { return candidates }
   narrow(candidates, List.filled(candidates.items.size, true), conditions, source)
 }
@@ -189,13 +233,34 @@ fn narrow(
   conditions: [Condition],
   source: Source,
 ) -> Entries {
-  for condition in conditions {
-    for at, is_met in judge(candidates, condition, source) {
-      if not is_met { verdicts[at] = false }
+  proved require verdicts.size == candidates.items.size
+  claim every it: Entry {
+    result.items.has(it)
+      == (meets_all(it, conditions, source.index)
+        and any at, item in candidates.items { item == it and (old verdicts)[at] })
+  }
+
+  for done, condition in conditions {
+    invariant verdicts.size == candidates.items.size
+    invariant every at, it in candidates.items {
+      verdicts[at]
+        == ((old verdicts)[at] and every i in 0..done { meets(it, conditions[i], source.index) })
     }
+
+    rule_out(edit verdicts, judge(candidates, condition, source))
   }
 
   candidates.chosen_by(verdicts)
+}
+
+fn rule_out(edit verdicts: List<Bool>, are_met: [Bool]) {
+  proved require verdicts.size == are_met.size
+  claim verdicts.size == are_met.size
+  claim every at, is_met in are_met { verdicts[at] == ((old verdicts)[at] and is_met) }
+
+  for at, is_met in are_met {
+    if not is_met { verdicts[at] = false }
+  }
 }
 
 // Says whether each candidate meets the condition.
@@ -213,9 +278,25 @@ fn judge(candidates: Entries, condition: Condition, source: Source) -> List<Bool
 // Says whether a condition's path finds anything in each candidate. It joins from the last step
 // back to the first, so each step takes one pass, however the candidates nest.
 fn follow(candidates: Entries, steps: Query, source: Source) -> List<Bool> {
+  claim result.size == candidates.items.size
+  claim every at, it in candidates.items { result[at] == leads_through(it, steps, 0, source.index) }
+
   var leads_on = List.filled(source.named(steps[steps.size - 1].name).items.size, true)
   for at, step in reverse steps {
+    invariant are_verdicts(
+      leads_on,
+      if at == 0 { candidates.items } else { source.named(steps[at - 1].name).items },
+      steps,
+      at,
+      source.index,
+    )
+
     inner = narrow(source.named(step.name), leads_on, step.conditions, source)
+    prove every it: Entry {
+      inner.items.has(it)
+        == (fits(it, step, source.index) and leads_through(it, steps, at + 1, source.index))
+    }
+
     outer = if at == 0 { candidates } else { source.named(steps[at - 1].name) }
     leads_on = match step.axis {
       :child => outer.have_child_in(inner)
@@ -224,6 +305,18 @@ fn follow(candidates: Entries, steps: Query, source: Source) -> List<Bool> {
   }
 
   leads_on
+}
+
+// The verdicts say from which of the entries the steps from `at` on find something.
+spec fn are_verdicts(
+  verdicts: [Bool],
+  items: [Entry],
+  steps: [Step],
+  at: Int,
+  index: Index,
+) -> Bool {
+  verdicts.size == items.size
+    and every i, it in items { verdicts[i] == leads_through(it, steps, at, index) }
 }
 
 // An answer has every match and nothing else. Like all Entries, it has each once, in document
@@ -244,8 +337,11 @@ pub spec fn is_match(it: Entry, steps: [Step], index: Index) -> Bool {
 }
 
 spec fn fits(it: Entry, step: Step, index: Index) -> Bool {
-  has_name(index.elements, it, step.name)
-    and every condition in step.conditions { meets(it, condition, index) }
+  has_name(index.elements, it, step.name) and meets_all(it, step.conditions, index)
+}
+
+spec fn meets_all(it: Entry, conditions: [Condition], index: Index) -> Bool {
+  every condition in conditions { meets(it, condition, index) }
 }
 
 spec fn meets(it: Entry, condition: Condition, index: Index) -> Bool {
@@ -258,10 +354,10 @@ spec fn meets(it: Entry, condition: Condition, index: Index) -> Bool {
 
 // There's an element inside `outer` for the step at `at`, one inside that for the next, and so on.
 spec fn leads_through(outer: Entry, steps: [Step], at: Int, index: Index) -> Bool {
-  step = steps.get(at) else return true
+  if at < 0 or at >= steps.size { return true }
   any inner: Entry {
-    is_related(outer, step.axis, inner)
-      and fits(inner, step, index)
+    is_related(outer, steps[at].axis, inner)
+      and fits(inner, steps[at], index)
       and leads_through(inner, steps, at + 1, index)
   }
 }
@@ -274,10 +370,12 @@ spec fn is_related(outer: Entry, axis: Axis, inner: Entry) -> Bool {
 }
 
 pub spec fn mentions(steps: [Step], list: ListName) -> Bool {
-  any step in steps {
-    list == :element(step.name)
-      or any condition in step.conditions { condition_mentions(condition, list) }
-  }
+  any step in steps { step_mentions(step, list) }
+}
+
+spec fn step_mentions(step: Step, list: ListName) -> Bool {
+  list == :element(step.name)
+    or any condition in step.conditions { condition_mentions(condition, list) }
 }
 
 spec fn condition_mentions(condition: Condition, list: ListName) -> Bool {
@@ -300,29 +398,78 @@ pub proof fn other_names_are_ignored(steps: [Step], part: Index, whole: Index) {
 
   claim every it: Entry { is_match(it, steps, part) == is_match(it, steps, whole) }
 
-  if steps.size > 1 {
+  if steps.size > 0 {
+    step_ignores_others(steps[steps.size - 1], part, whole)
     other_names_are_ignored(steps[..steps.size - 1], part, whole)
   }
 }
 
+proof fn step_ignores_others(step: Step, part: Index, whole: Index) {
+  require every list: ListName {
+    if step_mentions(step, list) { tree.agree_on(list, part, whole) }
+  }
+
+  claim every it: Entry { fits(it, step, part) == fits(it, step, whole) }
+
+  prove tree.agree_on(:element(step.name), part, whole)
+  prove every condition in step.conditions {
+    every it: Entry { meets(it, condition, part) == meets(it, condition, whole) }
+  } by {
+    condition_ignores_others(condition, part, whole)
+  }
+}
+
+proof fn condition_ignores_others(condition: Condition, part: Index, whole: Index) {
+  require every list: ListName {
+    if condition_mentions(condition, list) { tree.agree_on(list, part, whole) }
+  }
+
+  claim every it: Entry { meets(it, condition, part) == meets(it, condition, whole) }
+
+  match condition {
+    :attribute(name, _) => { prove tree.agree_on(:attribute(name), part, whole) }
+    :finds(steps) => rest_ignores_others(steps, 0, part, whole)
+    :negation(inner) => condition_ignores_others(inner, part, whole)
+  }
+}
+
+proof fn rest_ignores_others(steps: [Step], at: Int, part: Index, whole: Index) {
+  require every list: ListName {
+    if mentions(steps, list) { tree.agree_on(list, part, whole) }
+  }
+
+  claim every it: Entry {
+    leads_through(it, steps, at, part) == leads_through(it, steps, at, whole)
+  }
+
+  if 0 <= at < steps.size {
+    step_ignores_others(steps[at], part, whole)
+    rest_ignores_others(steps, at + 1, part, whole)
+  }
+}
+
+// `longer` is the same path, with one more condition at its end.
+spec fn adds_condition(longer: Query, path: Query, condition: Condition) -> Bool {
+  last = path.size - 1
+  longer.size == path.size
+    and longer[..last] == path[..last]
+    and longer[last].axis == path[last].axis
+    and longer[last].name == path[last].name
+    and longer[last].conditions == path[last].conditions + [condition]
+}
+
 // A condition and its negation divide a path's matches between them.
 pub proof fn negation_gives_the_rest(
-  before: [Step],
-  last: Step,
+  path: Query,
   condition: Condition,
+  with_it: Query,
+  without_it: Query,
   index: Index,
   it: Entry,
 ) {
-  spec with_it = Step { ..last, conditions: last.conditions + [condition] }
-  spec without_it = Step { ..last, conditions: last.conditions + [:negation(condition)] }
-  claim is_match(it, before + [last], index)
-    == (is_match(it, before + [with_it], index) or is_match(it, before + [without_it], index))
-  claim not (is_match(it, before + [with_it], index) and is_match(it, before + [without_it], index))
-}
-
-// However elements nest, a reader of the answer never sees one twice, or has to go back.
-pub proof fn answers_only_move_forward(steps: Query, index: Index, earlier: Size, later: Size) {
-  claim if earlier < later < answer(steps, index).items.size {
-    answer(steps, index).items[earlier].start < answer(steps, index).items[later].start
-  }
+  require adds_condition(with_it, path, condition)
+  require adds_condition(without_it, path, :negation(condition))
+  claim is_match(it, path, index)
+    == (is_match(it, with_it, index) or is_match(it, without_it, index))
+  claim not (is_match(it, with_it, index) and is_match(it, without_it, index))
 }

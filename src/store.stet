@@ -149,6 +149,19 @@ pub fn find(folder: Path, path: Query, only: ChapterName?) -> List<(ChapterName,
       and has_matches(result, path, folder, book)
   }
 
+  // A path with an attribute gets no answer if it covers an old chapter. No other is refused for
+  // that, and the refusal names just the old chapters that it covers.
+  claim if succeeds and query.mentions_attribute(path) {
+    last read_catalog returned some(book) and are_the_old([], book, only)
+  }
+
+  claim if fails OldChapters(refused) {
+    query.mentions_attribute(path)
+      and not refused.names.is_empty()
+      and last read_catalog returned some(book)
+      and are_the_old(refused.names, book, only)
+  }
+
   // An index is only called damaged if the catalog is the same afterward, or on a second try, which
   // is from a catalog that was read with the lock.
   claim if fails Problem.damaged(_) and read_catalog never failed {
@@ -187,6 +200,16 @@ fn find_in_book(
 ) -> List<(ChapterName, Entries)> {
   claim if succeeds {
     has_chapters(result, book, only) and has_matches(result, path, folder, book)
+  }
+
+  claim if query.mentions_attribute(path) and not are_the_old([], book, only) {
+    fails OldChapters(_)
+  }
+
+  claim if fails OldChapters(refused) {
+    query.mentions_attribute(path)
+      and not refused.names.is_empty()
+      and are_the_old(refused.names, book, only)
   }
 
   chosen = chosen_chapters(book, only)
@@ -248,6 +271,14 @@ spec fn has_chapters(found: [(ChapterName, Entries)], book: Catalog, only: Chapt
   if only is some(name) { return found.size == 1 and found[0].0 == name }
   has_all = every name, _ in book.chapters { found.any(chapter => chapter.0 == name) }
   has_all and every i in 1..found.size { catalog.precedes(found[i - 1].0, found[i].0) }
+}
+
+// Of the chapters that a query covers, these are the ones whose loads kept no attributes.
+spec fn are_the_old(names: [ChapterName], book: Catalog, only: ChapterName?) -> Bool {
+  every name: ChapterName {
+    is_old = book.chapters.get(name) is some(generation) and generation.attribute_directory is none
+    names.has(name) == (is_old and (only is none or only == name))
+  }
 }
 
 // Each chapter's answer is from the generation that the catalog gives it.
