@@ -47,13 +47,7 @@ pub fn Values.are_on(self, elements: Entries, wanted: Text?) -> List<Bool> {
   }
 
   var verdicts = List<Bool>(), passed = 0
-  for at, element in elements.items {
-    invariant verdicts.size == at
-    invariant every i in 0..at { verdicts[i] == @is_on(elements.items[i], wanted) }
-    invariant passed == 0
-      or at == elements.items.size
-      or @items[passed - 1].start < elements.items[at].start
-
+  for element in elements.items {
     while passed < @items.size and @items[passed].start < element.start {
       invariant passed == 0 or @items[passed - 1].start < element.start
 

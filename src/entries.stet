@@ -98,19 +98,12 @@ pub fn Entries.have_descendant_in(self, inner: Entries) -> List<Bool> {
   claim result.size == @items.size
   claim every at, outer in @items { result[at] == inner.items.any(it => is_ancestor(outer, it)) }
 
-  proof later_entries_start_later(inner.items)
   var verdicts = List.filled(@items.size, false), left = inner.items.size, nearest_end: Size? = none
   for at, outer in reverse @items {
-    invariant every i in at..@items.size {
-      verdicts[i] == inner.items.any(it => is_ancestor(@items[i], it))
-    }
-
-    invariant left == inner.items.size or at == 0 or inner.items[left].start > @items[at - 1].start
     invariant is_nearest_end(nearest_end, inner.items[left..])
 
     while left > 0 and inner.items[left - 1].start > outer.start {
       invariant left == inner.items.size or inner.items[left].start > outer.start
-      invariant is_nearest_end(nearest_end, inner.items[left..])
 
       left -= 1
       next = inner.items[left]

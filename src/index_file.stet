@@ -97,8 +97,6 @@ fn add_lists<T: Bytes<Anywhere>>(edit contents: List<u8>, lists: Map<Text, T>) -
 
   var listed = Directory {}
   for name, list in lists {
-    invariant keeps_blocks(contents, old contents)
-    invariant every done, _ in lists { _rest.has(done) or listed.blocks.has(done) }
     invariant every done, block in listed.blocks {
       lists.get(done) is some(its) and has_list(contents, block, its)
     }

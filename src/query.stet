@@ -163,8 +163,6 @@ pub fn answer(steps: Query, index: Index) -> Entries {
   // However elements nest, a reader of the answer never sees one twice, or has to go back.
   claim every later in 0..result.items.size {
     every earlier in 0..later { result.items[earlier].start < result.items[later].start }
-  } by {
-    entries.later_entries_start_later(result.items)
   }
 
   source = Source {
@@ -241,7 +239,6 @@ fn narrow(
   }
 
   for done, condition in conditions {
-    invariant verdicts.size == candidates.items.size
     invariant every at, it in candidates.items {
       verdicts[at]
         == ((old verdicts)[at] and every i in 0..done { meets(it, conditions[i], source.index) })
