@@ -40,7 +40,8 @@ None.
   quotes. For a path that's too deep, it's the column of the 101st `[` or `not(`.
 - A path with an attribute condition is refused if a chapter that it covers was loaded before
   attributes were kept, even if that chapter has none of the path's elements. Each such chapter is
-  named on a line of its own, in the order of chapters.
+  named on a line of its own, in the order of chapters. That refusal comes before any index is read,
+  so it's given even if one is damaged.
 - Generations are numbered across the whole book, and a finished load's number is never used again.
 - A load makes the book's folder. Other commands refuse a folder that nothing has been loaded into.
   Every command refuses a file in place of the folder.

@@ -41,21 +41,57 @@ or not at all, and it's safe to try again. A list of chapters or matches whose r
 after `| head`, ends quietly with 141.
 
 **Markup** is like XML, in UTF-8: one outermost element, with `<a>…</a>` and `<a/>` nested in it. Text,
-attributes, comments, CDATA and `<?…?>` are passed over, so some things that XML forbids are
-accepted, such as a bare `&` or a repeated attribute. A DOCTYPE is refused.
+comments, CDATA and `<?…?>` are passed over. Some things that XML forbids are accepted, such as a
+bare `&` or a repeated attribute. A DOCTYPE is refused.
+
+**Attributes** are kept. Names and values are matched byte for byte, once a chapter's value has been
+read like this:
+- A tab, line feed or carriage return written in it becomes one space, as does a CR LF pair.
+- Then `&amp;`, `&lt;`, `&gt;`, `&quot;`, `&apos;` and references such as `&#233;` or `&#xE9;` become
+  their characters, in one pass. Any other `&` stays as written, as in `&mdash;` or `&#0;`.
+- If a tag repeats an attribute, the first counts.
 
 **Paths** are names with `/` (child) or `//` (at any depth below) between them, and find the elements
 with the last name. A path starts anywhere, unless it begins with one `/`, for the outermost element.
+In any step, `*` stands for an element of any name. Any step may end with conditions in square
+brackets, and an element has to meet them all:
+
+| Condition | An element meets it if |
+|-|-|
+| `note[@type]` | It has that attribute, even an empty one |
+| `note[@type="query"]` | The attribute has exactly that value. Either kind of quote will do, and what's between them is taken as it stands, even `/`, `]` or `&` |
+| `table[title]`, `table[row/entry]`, `section[.//note]` | That path finds something inside it. The first step is a child, or after `.//` anything below. Its steps may have `*` and conditions too |
+| `table[not(title)]` | It doesn't meet the condition in the parentheses, which may be any of these four kinds. Without a `(`, `not` is an ordinary name |
+
+A condition only filters, so the matches are still the last step's elements. This finds the
+introduction's tables that cite no source:
+
+    $ echo '<section id="intro"><table><note type="source"/></table><table/></section>' > two.xml
+    $ ./chapters load book two two.xml
+    two	2	4
+    $ ./chapters query book 'section[@id="intro"]//table[not(.//note[@type="source"])]'
+    two	56	64	1
+
+Brackets and `not(` may nest 100 deep, counted together. A deeper path is refused, with its column.
+So is any other form, such as `[]`, `[1]`, `[//note]` or a space outside quotes.
+
+**Books from before attributes were kept** still open, and may mix old and new generations. Any path
+without an attribute condition works on both. A path with one is refused if it covers an old
+chapter, and each such chapter is named as one to load again. Once this version has changed a book,
+don't go back to an earlier one, which would call the catalog damaged.
 
 ## How it's stored
 
 Each load writes a new file such as `12.index`, with a sorted list of (start, end, depth) for each
-element name. It then replaces `catalog`, which names each chapter's generation, in one atomic step,
-and only after that removes the old file. A query reads just the lists that its path names, tests
-their checksums, and joins them in one pass for each step. Commands may run at the same time.
+element name, and one of (start, value) for each attribute name. It then replaces `catalog`, which
+names each chapter's generation, in one atomic step, and only after that removes the old file. A
+query reads just the lists that its path names, tests their checksums, and joins them in one pass for
+each step or condition. For `*`, it merges all the elements' lists. Commands may run at the same time.
 
 A load holds its chapter in memory, and a query its lists and matches. A 180 MB chapter with ten
 million elements loaded in 1.3 s and 430 MB, and a query with two million matches took 0.5 s.
+`*[not(*)]` took 1.1 s and 960 MB there. A chapter with ten million elements and twenty million
+attributes loaded in 2.5 s and 1.6 GB, and `*[@id="n7777"]` took 1.4 s among its ten million ids.
 
 ## What's proved, and what's tested
 
@@ -77,11 +113,15 @@ Of a query that succeeds:
 - It reads the chapters from one catalog, and answers for the one that was asked for, or else for
   each of them once, in that same order.
 - If a chapter's file holds what its load saved, the answer has exactly the elements of that index
-  that match the path's steps, each once and in document order.
+  that match the path's steps and meet all their conditions, each once and in document order.
+- So `P[C]` and `P[not(C)]` between them give each match of `P` exactly once.
+- If the path has an attribute condition anywhere, every chapter that it covers kept its attributes.
 - It prints that whole answer, or its count, and nothing else.
 
 Of a query that doesn't:
 - It prints no matches unless it has the whole answer.
+- It's only refused for old chapters if the path has an attribute condition, and the refusal has
+  exactly the old chapters that it covers. Printing their names is only tested.
 - An index file that opens, and holds what its load saved, is never called damaged. Damage to an index
   is only reported if the catalog is unchanged afterward, or after taking the lock and trying again.
 
@@ -94,8 +134,8 @@ Of loads and deletes:
 - A load saves no index until the book has a catalog, and only starts a new book if it found neither
   a catalog nor an index file. Telling index files by their names is only tested.
 - A load saves its index to its generation's file before the catalog names it, under a number above
-  any that the catalog has given out. Those bytes hold every list of the index, and it saves no
-  other index. Every save is a durable one.
+  any that the catalog has given out. Those bytes hold every list of the index, both of elements and
+  of attributes, and it saves no other index. Every save is a durable one.
 - Each only succeeds, and a load is only reported, once a durable save to the catalog's file has
   returned. Those bytes read back as a catalog with the change, and every other chapter as it was.
 - An index file is only removed once a catalog without its number has been saved. A cleanup tries to
@@ -110,8 +150,9 @@ list that's read is in order. A checksum has 32 bits, so it catches accidents, a
 
 **Only tested:**
 - That good markup is accepted and bad markup refused, and that the tree has just the text's elements,
-  under their names and at their offsets. Also reading a path into steps. Both are compared with a
-  model that walks a tree.
+  under their names, at their offsets and with their attributes' values. Also reading a path into steps
+  and conditions. Both are compared with a model that walks a tree.
+- That conditions and `*` stay quick with a million nested elements, or a million different values.
 - That valid commands succeed, the other exit codes, and what `load` and `list` print.
 - That different generations and the catalog have different file names, and that old files do go.
 - That damage is noticed, with every flipped bit and cut of small files, and with failing reads.
