@@ -1,7 +1,9 @@
 # Notes
 
 ## Open questions about the spec
-None.
+- Should `--show` list a match in a chapter that was loaded before attributes were kept? Its ticket
+  gives an empty column "where the book holds no such value", but that would pass an `id` that was
+  never kept off as one that's absent, against rule 11. So for now such a query is refused.
 
 ## Rules that must always hold
 1. A query gives me every element that meets its path and all its conditions, and no other.
@@ -20,6 +22,9 @@ None.
 10. For any path P and condition C, `P[C]` and `P[not(C)]` between them give me each match of P
     exactly once.
 11. An attribute that's damaged, or was never kept, is never taken for one that's absent.
+12. When `--show` gives me a list, cutting off its fifth column leaves exactly what the query prints
+    without the option.
+13. A value that's shown is that match's own, from the same generation as its offsets.
 
 ## Other rules that a user would notice
 - Chapters are ordered by the bytes of their names, as `list` prints them, read as pieces: a whole run
@@ -42,6 +47,11 @@ None.
   attributes were kept, even if that chapter has none of the path's elements. Each such chapter is
   named on a line of its own, in the order of chapters. That refusal comes before any index is read,
   so it's given even if one is damaged.
+- `--show` is only refused for the old chapters that have a match, which are named in the same way.
+  It takes their indexes to know that, so damage to any chapter that's covered is reported first.
+- With `--count`, the NAME of `--show` is checked, but its values aren't read, so neither an old
+  chapter nor damage to those values is noticed.
+- Whatever follows `--show` is its NAME, even if it starts with a dash. NAME has to be UTF-8.
 - Generations are numbered across the whole book, and a finished load's number is never used again.
 - A load makes the book's folder. Other commands refuse a folder that nothing has been loaded into.
   Every command refuses a file in place of the folder.
