@@ -22,6 +22,13 @@ pub spec fn Values.is_on(self, element: Entry, wanted: Text?) -> Bool {
   }
 }
 
+// Each element has the value that a condition finds on it, or none if a condition finds none.
+pub spec fn Values.are_own(self, values: [Text?], elements: Entries) -> Bool {
+  values.size == elements.items.size and every at, element in elements.items {
+    if values[at] is some(value) { @is_on(element, value) } else { not @is_on(element, none) }
+  }
+}
+
 pub fn Values.new() -> Values { Values {} }
 
 // Adds an attribute of the latest element. If its tag repeats the name, the first counts.
@@ -62,6 +69,22 @@ pub fn Values.are_on(self, elements: Entries, wanted: Text?) -> List<Bool> {
   }
 
   verdicts
+}
+
+// Returns each element's own value, in one pass over both lists. It's none if the element has none.
+pub fn Values.of_each(self, elements: Entries) -> List<Text?> {
+  claim @are_own(result, elements)
+
+  var values = List<Text?>(), passed = 0
+  for element in elements.items {
+    while passed < @items.size and @items[passed].start < element.start { passed += 1 }
+
+    values.push(
+      if @items.get(passed) is some(it) and it.start == element.start { it.value } else { none }
+    )
+  }
+
+  values
 }
 
 table Entity | reference: Str | character: Char {

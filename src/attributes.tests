@@ -61,4 +61,6 @@ test "an attribute is on its own element, with the first value that the tag give
   expect values.are_on(elements, none) == [false, true, false, true, false]
   expect values.are_on(elements, "q") == [false, false, false, true, false]
   expect values.are_on(elements, "") == [false, true, false, false, false]
+  expect values.of_each(elements) == [none, "", none, "q", none]
+  expect values.of_each(Entries()) == [] and Values().of_each(elements).all(it => it is none)
 }
