@@ -4,11 +4,11 @@ import file_changes
 import io
 import system { raw_name_bytes }
 import ./catalog { ChapterName, Generation }
-import ./entries { Entries, Entry }
+import ./entries { Entry }
 import ./markup
 import ./tree { Index }
 import ./query
-import ./store
+import ./store { Answer }
 
 // An index file is only removed once a catalog that doesn't name it has been saved.
 claim before store.remove_index(folder, number, _) {
@@ -40,10 +40,11 @@ type Command =
 data QueryOptions {
   chapter: ChapterName?,  // look only in this chapter
   count: Bool,            // print only the number of matches
+  show: cli.AnyText?,     // add a column with each match's value of this attribute
 }
 
 Command is cli.Cli
-QueryOptions is cli.Cli { chapter as "--chapter NAME" }
+QueryOptions is cli.Cli { chapter as "--chapter NAME", show as "--show NAME" }
 
 // The request was wrong, and nothing has changed.
 data Refused { message: Text }
@@ -80,7 +81,7 @@ fn read_markup(file: cli.FileOrDash) -> Index {
 }
 
 fn find(book: Path, path: Str, options: QueryOptions) {
-  claim before store.find(folder, steps, only) {
+  claim before store.find(folder, steps, only, _) {
     folder == book and only == options.chapter and read_path(path) returns asked and steps == asked
   }
 
@@ -89,7 +90,7 @@ fn find(book: Path, path: Str, options: QueryOptions) {
     last store.find returned found
       and io.printed()
         == if options.count {
-          "{found.sum(chapter => chapter.1.items.size)}\n".bytes
+          "{found.sum(chapter => chapter.1.matches.items.size)}\n".bytes
         } else {
           lines_for(found)
         }
@@ -99,9 +100,11 @@ fn find(book: Path, path: Str, options: QueryOptions) {
   claim before io.with_stdout(_) { store.find returned _ }
   claim before io.write_stdout(_) { store.find returned _ }
 
-  found = store.find(book, read_path(path), options.chapter)
+  steps = read_path(path)
+  shown: Text? = if options.show is some(name) { read_shown(name.text()) } else { none }
+  found = store.find(book, steps, options.chapter, if options.count { none } else { shown })
   if options.count {
-    io.write_stdout("{found.sum(((_, matches)) => matches.items.size)}\n")
+    io.write_stdout("{found.sum(((_, answer)) => answer.matches.items.size)}\n")
     return
   }
 
@@ -117,13 +120,25 @@ fn read_path(argument: Str) -> query.Query {
   }
 }
 
-fn print_matches(found: [(ChapterName, Entries)]) {
+fn read_shown(argument: Str) -> Text {
+  if raw_name_bytes(argument).into_text() is some(name) and query.is_attribute_name(name) {
+    return name
+  }
+
+  fail Refused { message: "--show needs an attribute's name, such as id" }
+}
+
+fn print_matches(found: [(ChapterName, Answer)]) {
   claim if succeeds { io.printed() == lines_for(found) }
 
-  for at, (chapter, matches) in found {
+  for at, (chapter, answer) in found {
     invariant io.printed() == lines_for(found[..at])
 
-    print_chapter(chapter, matches.items)
+    if answer.values is some(values) {
+      print_with_values(chapter, answer.matches.items, values)
+    } else {
+      print_chapter(chapter, answer.matches.items)
+    }
   }
 }
 
@@ -136,8 +151,22 @@ fn print_chapter(chapter: ChapterName, matches: [Entry]) {
   )
 }
 
-spec fn lines_for(found: [(ChapterName, Entries)]) -> [u8] {
-  found.flat_map(chapter => chapter_lines(chapter.0, chapter.1.items))
+fn print_with_values(chapter: ChapterName, matches: [Entry], values: [Text?]) {
+  name = raw_name_bytes(chapter)
+  io.with_stdout(
+    add => for at, it in matches {
+      add(concat([name, "\t{it.start}\t{it.end}\t{it.depth}\t", column(values[at] else ""), "\n"]))
+    }
+  )
+}
+
+// A value can't be allowed to end its column or its line.
+fn column(value: Str) -> List<u8> {
+  value.bytes.map(byte => if byte is '\t' | '\n' | '\r' { ' ' } else { byte })
+}
+
+spec fn lines_for(found: [(ChapterName, Answer)]) -> [u8] {
+  found.flat_map(chapter => chapter_lines(chapter.0, chapter.1.matches.items))
 }
 
 spec fn chapter_lines(chapter: ChapterName, matches: [Entry]) -> [u8] {

@@ -101,6 +101,42 @@ test "conditions on attributes and on what's inside work together" with scenario
   })
 }
 
+test "--show adds each match's own value as a fifth column" with scenarios {
+  ten = `<c><s id="intro"><t/><s><t id="t1"/></s></s><s id='Q&amp;A' id="x" k=""><t/></s></c>`
+  two = `<c><s id="caf&#233;&#9;1&#13;&#10;2" k="q"/></c>`
+  with_tool(() => {
+    write_file("ten.xml", ten)
+    expect output("load shown 10 ten.xml") == "10\t1\t7\n"
+    expect output("load shown 2 -", input: two) == "2\t2\t2\n"
+    remove_file("ten.xml")
+    expect output("query shown s --show id")
+      == "2\t3\t44\t1\tcafé 1  2\n10\t3\t44\t1\tintro\n10\t21\t40\t2\t\n10\t44\t80\t1\tQ&A\n"
+    expect output("query shown 's[@id]//t' --show id")
+      == "10\t17\t21\t2\t\n10\t24\t36\t3\tt1\n10\t72\t76\t2\t\n"
+    expect output("query shown '/c/*' --chapter 10 --show k") == "10\t3\t44\t1\t\n10\t44\t80\t1\t\n"
+    expect output(`query shown 's[@k="q"]' --show ID`) == "2\t3\t44\t1\t\n"
+    expect output("query shown s --show id --count") == "4\n"
+  })
+}
+
+test "--show takes any name that a condition does" with scenarios {
+  name = each("xml:id", "_a-1.b", "名", "not")
+  with_tool(() => {
+    _ = output("load book a -", input: "<s {name}='v'/>")
+    expect output("query book 's[@{name}]' --show {name}") == "a\t0\t{name.size + 9}\t0\tv\n"
+  })
+}
+
+test "--show refuses anything but a name, even with --count" with scenarios {
+  name = each("@id", "*", "", " id", "id ", "1d", "-id", "a/b", "id]", `id="x"`, "id,k")
+  with_book(() => {
+    for rest in ["s", "absent", "s --count"] {
+      expect run_command("query book {rest} --show '{name}'")
+        == failure(1, "--show needs an attribute's name, such as id")
+    }
+  })
+}
+
 test "a refused path's column counts characters, even past a line break" with scenarios {
   with_book(() => {
     expect run_command("query book 's[@k=\"é\n\"'")
@@ -265,6 +301,24 @@ test "a book may mix old and new generations" with scenarios {
     // A chapter that has no attributes isn't taken for an old one.
     _ = output("load book 10 second")
     expect output("query book 'n[not(@k)]' --count") == "3\n"
+  })
+}
+
+test "--show is refused for just the old chapters that have a match" with scenarios {
+  with_old_book(() => {
+    _ = output("load book 8 -", input: "<s><n k='1'/><p k='2'/></s>")
+    expect run_command("query book n --show k") == load_again(["9", "10"])
+    expect run_command("query book n --show k --chapter 10") == load_again(["10"])
+    expect output("query book n --show k --chapter 8") == "8\t3\t13\t1\t1\n"
+    expect output("query book n --show k --count") == "5\n"
+    expect output("query book p --show k") == "8\t13\t23\t1\t2\n"
+    expect output("query book n/s --show k") == ""
+    expect run_command("query book 'p[@k]' --show k") == load_again(["9", "10"])
+
+    // A chapter that has no attributes isn't taken for an old one.
+    _ = output("load book 9 second")
+    expect run_command("query book t --show k") == load_again(["10"])
+    expect output("query book t --show k --chapter 9") == "9\t3\t18\t1\t\n"
   })
 }
 

@@ -28,6 +28,13 @@ pub fn parse(text: Str) -> Query fails scan.ParseError {
   steps
 }
 
+// Returns false unless the text is just a name, as it's written in `[@name]`.
+pub fn is_attribute_name(text: Str) -> Bool {
+  var scanner = scan.new(text)
+  _ = markup.read_name(edit scanner) catch _ { return false }
+  scanner.is_at_end()
+}
+
 fn read_axis(edit scanner: scan.Scanner) -> Axis? {
   if scanner.eat("//") { :descendant } else if scanner.eat("/") { :child } else { none }
 }
@@ -154,6 +161,13 @@ fn Source.named(self, name: Name) -> read Entries {
 }
 
 fn Source.values(self, name: Str) -> read Values { @index.attributes.get(name) else no_values }
+
+// Returns each match's own value of an attribute. `index` only needs that attribute's list.
+pub fn values_of(name: Str, matches: Entries, index: Index) -> List<Text?> {
+  claim are_values_of(result, name, matches, index)
+
+  (index.attributes.get(name) else no_values).of_each(matches)
+}
 
 // Returns the elements at the end of the path, by one join for each step after the first. `index`
 // only needs the lists that the path names.
@@ -320,6 +334,17 @@ spec fn are_verdicts(
 // order.
 pub spec fn is_answer(found: Entries, steps: [Step], index: Index) -> Bool {
   every it: Entry { found.items.has(it) == is_match(it, steps, index) }
+}
+
+// Each match has the value that a condition finds on it, or none if a condition finds none.
+pub spec fn are_values_of(values: [Text?], name: Text, matches: Entries, index: Index) -> Bool {
+  values.size == matches.items.size and every at, it in matches.items {
+    if values[at] is some(value) {
+      meets(it, :attribute(name, value), index)
+    } else {
+      not meets(it, :attribute(name, none), index)
+    }
+  }
 }
 
 // What a path means: the elements that fit its last step, and have a parent or an ancestor among

@@ -26,8 +26,12 @@ Problem is Shown {
   }
 }
 
-// A path asks about attributes, and these chapters were loaded before any were kept.
+// A query needs these chapters' attributes, and they were loaded before any were kept.
 pub data OldChapters { names: List<ChapterName> }
+
+// What a query found in one chapter. `values` has each match's value of the attribute that's shown.
+// It's none if there's no such attribute to show, or the chapter kept no attributes.
+pub data Answer { matches: Entries, values: List<Text?>? }
 
 // Makes `index` the chapter's new generation, which is durable when this returns.
 pub fn load(folder: Path, name: ChapterName, index: Index) -> Generation {
@@ -138,7 +142,12 @@ pub fn list(folder: Path) -> List<(ChapterName, Generation)> {
 
 // Answers a query in one chapter, or else in all of them, as they stand at one moment. It returns
 // the whole answer at once, so that neither damage nor a retry leaves part of one printed.
-pub fn find(folder: Path, path: Query, only: ChapterName?) -> List<(ChapterName, Entries)> {
+pub fn find(
+  folder: Path,
+  path: Query,
+  only: ChapterName?,
+  shown: Text?,
+) -> List<(ChapterName, Answer)> {
   claim never uses files except [files.read, io.lock]
   claim before read_catalog(from) { from == folder }
 
@@ -146,7 +155,7 @@ pub fn find(folder: Path, path: Query, only: ChapterName?) -> List<(ChapterName,
   claim if succeeds {
     last read_catalog returned some(book)
       and has_chapters(result, book, only)
-      and has_matches(result, path, folder, book)
+      and has_matches(result, path, shown, folder, book)
   }
 
   // A path with an attribute gets no answer if it covers an old chapter. No other is refused for
@@ -166,10 +175,10 @@ pub fn find(folder: Path, path: Query, only: ChapterName?) -> List<(ChapterName,
   // is from a catalog that was read with the lock.
   claim if fails Problem.damaged(_) and read_catalog never failed {
     find_in_book.calls.size == 2
-      or after find_in_book(_, book, _, _) failed _ { read_catalog returned some(book) }
+      or after find_in_book(_, book, _, _, _) failed _ { read_catalog returned some(book) }
   }
 
-  claim before find_in_book(_, book, _, _) {
+  claim before find_in_book(_, book, _, _, _) {
     find_in_book never called
       or (io.lock(lock_path(folder)) returned _
         and after io.lock(_) returned _ { read_catalog returned some(book) })
@@ -185,10 +194,10 @@ pub fn find(folder: Path, path: Query, only: ChapterName?) -> List<(ChapterName,
   // The first try takes no lock, so a writer may remove a file that this catalog names. That looks
   // like damage, but a writer replaces the catalog first.
   first = read_existing_catalog(folder)
-  find_in_book(folder, first, path, only) catch Problem.damaged(file) {
+  find_in_book(folder, first, path, only, shown) catch Problem.damaged(file) {
     if read_existing_catalog(folder) == first { fail Problem.damaged(file) }
     _lock = io.lock(lock_path(folder), shared: true)
-    find_in_book(folder, read_existing_catalog(folder), path, only)
+    find_in_book(folder, read_existing_catalog(folder), path, only, shown)
   }
 }
 
@@ -197,9 +206,10 @@ fn find_in_book(
   book: Catalog,
   path: Query,
   only: ChapterName?,
-) -> List<(ChapterName, Entries)> {
+  shown: Text?,
+) -> List<(ChapterName, Answer)> {
   claim if succeeds {
-    has_chapters(result, book, only) and has_matches(result, path, folder, book)
+    has_chapters(result, book, only) and has_matches(result, path, shown, folder, book)
   }
 
   claim if query.mentions_attribute(path) and not are_the_old([], book, only) {
@@ -219,20 +229,28 @@ fn find_in_book(
     if not names.is_empty() { fail OldChapters { names } }
   }
 
-  var found = List<(ChapterName, Entries)>()
+  var found = List<(ChapterName, Answer)>()
   for at, (name, generation) in chosen {
     invariant found.size == at and every i in 0..at { found[i].0 == chosen[i].0 }
-    invariant has_matches(found, path, folder, book)
+    invariant has_matches(found, path, shown, folder, book)
 
-    found.push((name, find_in(folder, generation, path)))
+    found.push((name, find_in(folder, generation, path, shown)))
+  }
+
+  // An empty column would pass a value that wasn't kept off as one that's absent.
+  if shown is not none {
+    names = found.filter(chapter => chapter.1.lacks_values()).map(chapter => chapter.0)
+    if not names.is_empty() { fail OldChapters { names } }
   }
 
   found
 }
 
-fn find_in(folder: Path, generation: Generation, path: Query) -> Entries {
+fn Answer.lacks_values(self) -> Bool { @values is none and not @matches.items.is_empty() }
+
+fn find_in(folder: Path, generation: Generation, path: Query, shown: Text?) -> Answer {
   proved require generation.attribute_directory is not none or not query.mentions_attribute(path)
-  claim if succeeds { are_matches(result, path, folder, generation) }
+  claim if succeeds { is_answer(result, path, shown, folder, generation) }
 
   // A file that's there, and is as `load` saved it, is never called damaged.
   claim every contents: List<u8> {
@@ -243,7 +261,11 @@ fn find_in(folder: Path, generation: Generation, path: Query) -> Entries {
     }
   }
 
-  part = read_index(folder, generation, query.lists_in(path).keys())
+  // The values are read along with the elements, from the one file.
+  kept = if generation.attribute_directory is none { none } else { shown }
+  var lists = query.lists_in(path)
+  if kept is some(name) { lists.add(:attribute(name)) }
+  part = read_index(folder, generation, lists.keys())
   prove every whole: Index {
     if every needed: ListName {
       if query.mentions(path, needed) { tree.agree_on(needed, part, whole) }
@@ -256,7 +278,9 @@ fn find_in(folder: Path, generation: Generation, path: Query) -> Entries {
     query.other_names_are_ignored(path, part, whole)
   }
 
-  query.answer(path, part)
+  matches = query.answer(path, part)
+  values = kept.map(name => query.values_of(name, matches, part))
+  Answer { matches, values }
 }
 
 fn chosen_chapters(book: Catalog, only: ChapterName?) -> List<(ChapterName, Generation)> {
@@ -267,7 +291,7 @@ fn chosen_chapters(book: Catalog, only: ChapterName?) -> List<(ChapterName, Gene
 }
 
 // There's an answer for the chapter that was asked for, or else for each one, once and in order.
-spec fn has_chapters(found: [(ChapterName, Entries)], book: Catalog, only: ChapterName?) -> Bool {
+spec fn has_chapters(found: [(ChapterName, Answer)], book: Catalog, only: ChapterName?) -> Bool {
   if only is some(name) { return found.size == 1 and found[0].0 == name }
   has_all = every name, _ in book.chapters { found.any(chapter => chapter.0 == name) }
   has_all and every i in 1..found.size { catalog.precedes(found[i - 1].0, found[i].0) }
@@ -283,15 +307,32 @@ spec fn are_the_old(names: [ChapterName], book: Catalog, only: ChapterName?) -> 
 
 // Each chapter's answer is from the generation that the catalog gives it.
 spec fn has_matches(
-  found: [(ChapterName, Entries)],
+  found: [(ChapterName, Answer)],
   path: Query,
+  shown: Text?,
   folder: Path,
   book: Catalog,
 ) -> Bool {
   every chapter in found {
     book.chapters.get(chapter.0) is some(generation)
-      and are_matches(chapter.1, path, folder, generation)
+      and is_answer(chapter.1, path, shown, folder, generation)
   }
+}
+
+// What's shown has no bearing on the matches, and their values are from the same generation.
+spec fn is_answer(
+  found: Answer,
+  path: Query,
+  shown: Text?,
+  folder: Path,
+  generation: Generation,
+) -> Bool {
+  are_matches(found.matches, path, folder, generation)
+    and if shown is some(name) and generation.attribute_directory is not none {
+      found.values is some(values) and are_values(values, name, found.matches, folder, generation)
+    } else {
+      found.values is none
+    }
 }
 
 // If the generation's file is as `load` saved it, these are the matches in the whole of its index.
@@ -299,6 +340,23 @@ spec fn are_matches(found: Entries, path: Query, folder: Path, generation: Gener
   every contents: List<u8> {
     every whole: Index {
       if is_as_saved(folder, generation, contents, whole) { query.is_answer(found, path, whole) }
+    }
+  }
+}
+
+// If that file is as `load` saved it, these are the matches' own values in the whole of its index.
+spec fn are_values(
+  values: [Text?],
+  name: Text,
+  matches: Entries,
+  folder: Path,
+  generation: Generation,
+) -> Bool {
+  every contents: List<u8> {
+    every whole: Index {
+      if is_as_saved(folder, generation, contents, whole) {
+        query.are_values_of(values, name, matches, whole)
+      }
     }
   }
 }

@@ -57,6 +57,12 @@ printf '<a k="caf&#x10FEE9;"/>' | expect_exit 0 "$PROGRAM" load values one -
 expect_exit 0 "$PROGRAM" query values "a[@k='$escape']" --count
 expect_output '1\n'
 
+# And a value that's shown, and its attribute's name.
+printf '<a %s="%s"/>' "$escape" "$escape" | expect_exit 0 "$PROGRAM" load values one -
+expect_exit 0 "$PROGRAM" query values a --show "$escape"
+expect_output "one\t0\t22\t0\t$escape\n"
+expect_exit 1 "$PROGRAM" query values a --show "$latin_1"
+
 # Chapters are in the order of those bytes too. Escaped, the Latin-1 names would come last.
 for name in "$escape" "${latin_1}10" "${latin_1}2"; do
   echo '<a/>' | expect_exit 0 "$PROGRAM" load names "$name" -
@@ -73,6 +79,7 @@ expect_exit 0 flock shelf/book timeout 20 "$PROGRAM" query shelf/book note
 to_full_disk() { "$PROGRAM" "$@" > /dev/full; }
 expect_exit 3 to_full_disk query shelf/book note
 expect_exit 3 to_full_disk query shelf/book note --count
+expect_exit 3 to_full_disk query shelf/book note --show id
 expect_exit 3 to_full_disk list shelf/book
 
 expect_exit 1 "$PROGRAM" load shelf/book one missing.xml
@@ -80,3 +87,5 @@ expect_text err 'no such file or folder'
 
 expect_exit 0 "$PROGRAM" --help
 expect_text out usage
+expect_exit 0 "$PROGRAM" query --help
+expect_text out '--show NAME'
