@@ -1,5 +1,6 @@
 // These tests run the real main on a simulated machine.
 import codec
+import random
 import sim
 import tasks
 import server/scenarios {
@@ -116,6 +117,33 @@ test "--show adds each match's own value as a fifth column" with scenarios {
     expect output("query shown '/c/*' --chapter 10 --show k") == "10\t3\t44\t1\t\n10\t44\t80\t1\t\n"
     expect output(`query shown 's[@k="q"]' --show ID`) == "2\t3\t44\t1\t\n"
     expect output("query shown s --show id --count") == "4\n"
+  })
+}
+
+test "in a bushy chapter, --show adds the model's values to the plain lines" (seed: u32)
+    with scenarios {
+  var rng = random.new(seed)
+  chapter = model.draw_chapter(edit rng)
+  routes = List.filled_by(3, _ => model.draw_route(edit rng, 1))
+  with_tool(() => {
+    _ = output("load book a -", input: chapter.markup)
+    for at, route in routes {
+      command = "query book '{model.write_route(route)}'"
+      key = Tag.all[at]
+      lines = output(command).lines().map(line => "{line}")
+      matches = chapter.find(route)
+      expect lines.size == matches.size
+      expect output("{command} --show {key.name}")
+        == List.filled_by(lines.size, i => "{lines[i]}\t{matches[i].shown(key)}\n").join("")
+    }
+  })
+}
+
+test "only a value's tabs and line breaks are changed as it's shown" with scenarios {
+  with_tool(() => {
+    _ = output("load book a -", input: "<s k='&#10;&#9; &quot;&#11;&#x85;&#13;' j='1\r\n2'/>")
+    expect output("query book s --show k") == "a\t0\t50\t0\t   \"\u{b}\u{85} \n"
+    expect output("query book s --show j") == "a\t0\t50\t0\t1 2\n"
   })
 }
 
@@ -335,8 +363,24 @@ test "a damaged attribute is never taken for an absent one" with scenarios {
           expect run_command("query book 'n[{condition}]'")
             == failure(3, `"book/1.index" is damaged or missing`)
         }
+
+        expect run_command("query book n --show k")
+          == failure(3, `"book/1.index" is damaged or missing`)
       }
     }
+  })
+}
+
+test "damage to a value only matters to a query that shows it" with scenarios {
+  with_book(() => {
+    _ = output("load book c -", input: "<s k='value'/>")
+    var contents = read_file_bytes("book/3.index") else panic("the book has this file")
+    contents[contents.find_bytes("value") else panic("it's saved as it is")] ^= 1
+    write_file("book/3.index", contents)
+    expect run_command("query book s --show k")
+      == failure(3, `"book/3.index" is damaged or missing`)
+    expect output("query book s --show k --count") == "5\n"
+    expect output("query book s --show j --chapter c") == "c\t0\t14\t0\t\n"
   })
 }
 
@@ -374,8 +418,10 @@ test "whichever byte of a book is changed, a command is right or says so" with s
 }
 
 test "a read that fails is never taken for an empty list or a missing chapter" with scenarios {
-  command = each("query book s//t/n", "query book n --chapter b", "list book")
+  command =
+    each("query book s//t/n", "query book n --chapter b", "query book n --show k", "list book")
   with_book(() => {
+    _ = output("load book c -", input: "<n k='q'/>")
     answer = CommandResult { stdout: output(command) }
     ran = simulate(only: [:error], () => run_command(command))
     if ran.stderr.contains("standard output") {
@@ -514,7 +560,25 @@ test "whatever fails, a chapter's elements and attributes are from one generatio
       "query book n",
       "query book '*[@j]'",
       `query book '*[@k="1"]'`,
+      "query book n --show k",
     ])
+  })
+}
+
+test "whenever a load overtakes --show, offsets and values are from one generation" with scenarios {
+  operation = each(1..=most_operations)
+  with_tool(() => {
+    _ = output("load book a -", input: "<s><n k='1'/><t k='2'/></s>")
+    (shown, loaded) = sim.pause_at_file_operation(
+      operation,
+      1m,
+      () => output("query book n --show k"),
+      _ => output("load book a -", input: "<s><t k='3'/><n k='4'/></s>"),
+    )
+
+    expect shown == "a\t3\t13\t1\t1\n" or shown == "a\t13\t23\t1\t4\n"
+    if operation == 1 { expect shown == "a\t13\t23\t1\t4\n" }
+    if operation == most_operations { expect loaded is none }
   })
 }
 

@@ -156,6 +156,12 @@ fn Chapter.passes(self, check: Check, element: Element) -> Bool {
   }
 }
 
+// What `--show` prints for an element. No Value means a tab or a line break.
+pub fn Element.shown(self, key: Tag) -> Text {
+  label = @labels.first_where(it => it.key == key) else return ""
+  label.value.meant
+}
+
 fn Chapter.has_inside(self, hops: [Hop], element: Element) -> Bool {
   hop = hops.first() else return true
   for child in @elements {

@@ -47,6 +47,15 @@ expect_equal "$("$PROGRAM" query ids "$deepest" --count)" 99901
 expect_equal "$("$PROGRAM" query ids '*[@id="77777"]' --count)" 2
 expect_equal "$("$PROGRAM" query ids '*[@a123456="123456"][@long]/*[not(@id="7")]' --count)" 999999
 
+# A million matches, each with its own value, and then with none, or with one that's long.
+"$PROGRAM" query ids note --show id > shown
+expect_equal "$(cut -f 5 shown | cksum)" "$(seq 1000000 | cksum)"
+expect_equal "$(cut -f 1-4 shown | cksum)" "$("$PROGRAM" query ids note | cksum)"
+expect_equal "$("$PROGRAM" query ids note --show long | cut -f 5 | sort -u)" ''
+expect_equal "$("$PROGRAM" query ids notes --show long | cut -f 5 | cksum)" \
+  "$(yes '&#00&&' | head -n 500000 | paste -s -d ' ' - | cksum)"
+expect_equal "$("$PROGRAM" query ids s --show id | cut -f 5 | cksum)" "$(seq 100000 | cksum)"
+
 # Every note has two sections around it, and still comes once and in order.
 "$PROGRAM" query book section//note > notes
 expect_equal "$(wc -l < notes | tr -d ' ')" 500000
