@@ -22,11 +22,9 @@ pub spec fn Values.is_on(self, element: Entry, wanted: Text?) -> Bool {
   }
 }
 
-// Each element has the value that a condition finds on it, or none if a condition finds none.
-pub spec fn Values.are_own(self, values: [Text?], elements: Entries) -> Bool {
-  values.size == elements.items.size and every at, element in elements.items {
-    if values[at] is some(value) { @is_on(element, value) } else { not @is_on(element, none) }
-  }
+// This is the element's value of the attribute, or is none and the element hasn't got one.
+pub spec fn Values.is_own(self, value: Text?, element: Entry) -> Bool {
+  if value is none { not @is_on(element, none) } else { @is_on(element, value) }
 }
 
 pub fn Values.new() -> Values { Values {} }
@@ -73,11 +71,25 @@ pub fn Values.are_on(self, elements: Entries, wanted: Text?) -> List<Bool> {
 
 // Returns each element's own value, in one pass over both lists. It's none if the element has none.
 pub fn Values.of_each(self, elements: Entries) -> List<Text?> {
-  claim @are_own(result, elements)
+  claim result.size == elements.items.size
+  claim every at, element in elements.items { @is_own(result[at], element) }
+
+  prove every later in 0..@items.size {
+    every earlier in 0..later { @items[earlier].start < @items[later].start }
+  }
 
   var values = List<Text?>(), passed = 0
-  for element in elements.items {
-    while passed < @items.size and @items[passed].start < element.start { passed += 1 }
+  for at, element in elements.items {
+    invariant values.size == at and every i in 0..at { @is_own(values[i], elements.items[i]) }
+    invariant passed == 0
+      or at == elements.items.size
+      or @items[passed - 1].start < elements.items[at].start
+
+    while passed < @items.size and @items[passed].start < element.start {
+      invariant passed == 0 or @items[passed - 1].start < element.start
+
+      passed += 1
+    }
 
     values.push(
       if @items.get(passed) is some(it) and it.start == element.start { it.value } else { none }

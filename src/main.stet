@@ -85,6 +85,15 @@ fn find(book: Path, path: Str, options: QueryOptions) {
     folder == book and only == options.chapter and read_path(path) returns asked and steps == asked
   }
 
+  // It asks for values just when they'll be printed, and for those of the name that was typed.
+  claim before store.find(_, _, _, asked) {
+    if options.show is some(typed) and not options.count {
+      asked is some(name) and name.bytes == raw_name_bytes(typed.text())
+    } else {
+      asked is none
+    }
+  }
+
   // It prints the store's whole answer and nothing else, and nothing at all if there's no answer.
   claim if succeeds {
     last store.find returned found
@@ -152,25 +161,54 @@ fn print_chapter(chapter: ChapterName, matches: [Entry]) {
 }
 
 fn print_with_values(chapter: ChapterName, matches: [Entry], values: [Text?]) {
+  proved require values.size == matches.size
+  claim if succeeds { io.printed() == lines_with_values(chapter, matches, values) }
+
   name = raw_name_bytes(chapter)
-  io.with_stdout(
-    add => for at, it in matches {
-      add(concat([name, "\t{it.start}\t{it.end}\t{it.depth}\t", column(values[at] else ""), "\n"]))
-    }
-  )
+  io.with_stdout(add => for at, it in matches { add(line_with_value(name, it, values[at])) })
 }
 
-// A value can't be allowed to end its column or its line.
+fn line_with_value(name: [u8], it: Entry, value: Text?) -> List<u8> {
+  claim result == five_columns(name, it, value)
+
+  concat([name, "\t{it.start}\t{it.end}\t{it.depth}\t", column(value else ""), "\n"])
+}
+
 fn column(value: Str) -> List<u8> {
+  claim result == spaced(value)
+
+  // No value can end its column or its line, so cutting the column off leaves the plain lines.
+  claim not result.has('\t') and not result.has('\n') and not result.has('\r')
+
   value.bytes.map(byte => if byte is '\t' | '\n' | '\r' { ' ' } else { byte })
 }
 
 spec fn lines_for(found: [(ChapterName, Answer)]) -> [u8] {
-  found.flat_map(chapter => chapter_lines(chapter.0, chapter.1.matches.items))
+  found.flat_map(chapter => answer_lines(chapter.0, chapter.1))
+}
+
+spec fn answer_lines(chapter: ChapterName, answer: Answer) -> [u8] {
+  values = answer.values else return chapter_lines(chapter, answer.matches.items)
+  lines_with_values(chapter, answer.matches.items, values)
 }
 
 spec fn chapter_lines(chapter: ChapterName, matches: [Entry]) -> [u8] {
   matches.flat_map(it => raw_name_bytes(chapter) + "\t{it.start}\t{it.end}\t{it.depth}\n".bytes)
+}
+
+spec fn lines_with_values(chapter: ChapterName, matches: [Entry], values: [Text?]) -> [u8] {
+  require values.size == matches.size
+
+  range_list(0, matches.size)
+    .flat_map(at => five_columns(raw_name_bytes(chapter), matches[at], values[at]))
+}
+
+spec fn five_columns(name: [u8], it: Entry, value: Text?) -> [u8] {
+  name + "\t{it.start}\t{it.end}\t{it.depth}\t".bytes + spaced(value else "") + "\n".bytes
+}
+
+spec fn spaced(value: Str) -> [u8] {
+  value.bytes.map(byte => if byte == '\t' or byte == '\n' or byte == '\r' { ' ' } else { byte })
 }
 
 fn list(book: Path) {

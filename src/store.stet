@@ -32,6 +32,7 @@ pub data OldChapters { names: List<ChapterName> }
 // What a query found in one chapter. `values` has each match's value of the attribute that's shown.
 // It's none if there's no such attribute to show, or the chapter kept no attributes.
 pub data Answer { matches: Entries, values: List<Text?>? }
+  where values is not some(list) or list.size == matches.items.size
 
 // Makes `index` the chapter's new generation, which is durable when this returns.
 pub fn load(folder: Path, name: ChapterName, index: Index) -> Generation {
@@ -158,18 +159,21 @@ pub fn find(
       and has_matches(result, path, shown, folder, book)
   }
 
-  // A path with an attribute gets no answer if it covers an old chapter. No other is refused for
-  // that, and the refusal names just the old chapters that it covers.
+  // A path with an attribute gets no answer if it covers an old chapter, and the refusal names just
+  // the old chapters that it covers.
   claim if succeeds and query.mentions_attribute(path) {
     last read_catalog returned some(book) and are_the_old([], book, only)
   }
 
+  // Any other path is only refused for that if it shows an attribute, and names just the old
+  // chapters that have matches.
   claim if fails OldChapters(refused) {
-    query.mentions_attribute(path)
-      and not refused.names.is_empty()
-      and last read_catalog returned some(book)
-      and are_the_old(refused.names, book, only)
+    last read_catalog returned some(book)
+      and are_to_load_again(refused.names, path, only, shown, folder, book)
   }
+
+  // A value that was never kept isn't shown as one that's absent.
+  claim if succeeds and shown is not none { can_show(result) }
 
   // An index is only called damaged if the catalog is the same afterward, or on a second try, which
   // is from a catalog that was read with the lock.
@@ -217,10 +221,10 @@ fn find_in_book(
   }
 
   claim if fails OldChapters(refused) {
-    query.mentions_attribute(path)
-      and not refused.names.is_empty()
-      and are_the_old(refused.names, book, only)
+    are_to_load_again(refused.names, path, only, shown, folder, book)
   }
+
+  claim if succeeds and shown is not none { can_show(result) }
 
   chosen = chosen_chapters(book, only)
   if query.needs_attributes(path) {
@@ -240,6 +244,7 @@ fn find_in_book(
   // An empty column would pass a value that wasn't kept off as one that's absent.
   if shown is not none {
     names = found.filter(chapter => chapter.1.lacks_values()).map(chapter => chapter.0)
+    prove are_old_with_matches(names, found, book)
     if not names.is_empty() { fail OldChapters { names } }
   }
 
@@ -300,8 +305,51 @@ spec fn has_chapters(found: [(ChapterName, Answer)], book: Catalog, only: Chapte
 // Of the chapters that a query covers, these are the ones whose loads kept no attributes.
 spec fn are_the_old(names: [ChapterName], book: Catalog, only: ChapterName?) -> Bool {
   every name: ChapterName {
-    is_old = book.chapters.get(name) is some(generation) and generation.attribute_directory is none
-    names.has(name) == (is_old and (only is none or only == name))
+    names.has(name) == (is_old(name, book) and (only is none or only == name))
+  }
+}
+
+// The chapters that a query may be refused for.
+spec fn are_to_load_again(
+  names: [ChapterName],
+  path: Query,
+  only: ChapterName?,
+  shown: Text?,
+  folder: Path,
+  book: Catalog,
+) -> Bool {
+  not names.is_empty()
+    and if query.mentions_attribute(path) {
+      are_the_old(names, book, only)
+    } else {
+      shown is not none and any found: List<(ChapterName, Answer)> {
+        has_chapters(found, book, only)
+          and has_matches(found, path, shown, folder, book)
+          and are_old_with_matches(names, found, book)
+      }
+    }
+}
+
+spec fn are_old_with_matches(
+  names: [ChapterName],
+  found: [(ChapterName, Answer)],
+  book: Catalog,
+) -> Bool {
+  every name: ChapterName {
+    names.has(name)
+      == (is_old(name, book)
+        and any chapter in found { chapter.0 == name and chapter.1.matches.items.size > 0 })
+  }
+}
+
+spec fn is_old(name: ChapterName, book: Catalog) -> Bool {
+  book.chapters.get(name) is some(generation) and generation.attribute_directory is none
+}
+
+// Every chapter that has a match has its values.
+spec fn can_show(found: [(ChapterName, Answer)]) -> Bool {
+  every chapter in found {
+    chapter.1.matches.items.size == 0 or chapter.1.values is not none
   }
 }
 
