@@ -18,7 +18,7 @@ Build it with `stet build -o chapters`. Then:
 |-|-|-|
 | `load BOOK CHAPTER FILE` | Adds or replaces a chapter. `-` is standard input | chapter, generation, number of elements |
 | `list BOOK` | Lists the chapters | the same, for each |
-| `query BOOK PATH` | Finds elements. `--chapter NAME` looks in one chapter, and `--count` only counts | chapter, start, end and depth of each match |
+| `query BOOK PATH` | Finds elements. `--chapter NAME` looks in one chapter, `--count` only counts, and `--show NAME` adds an attribute | chapter, start, end and depth of each match, and with `--show`, its value |
 | `delete BOOK CHAPTER` | Deletes a chapter | nothing |
 
 Start and end are byte offsets in the loaded file, from the element's `<` to just past its last `>`.
@@ -75,23 +75,40 @@ introduction's tables that cite no source:
 Brackets and `not(` may nest 100 deep, counted together. A deeper path is refused, with its column.
 So is any other form, such as `[]`, `[1]`, `[//note]` or a space outside quotes.
 
+**`--show NAME`** adds a tab and a fifth column to each match, with that element's own value of the
+attribute NAME:
+
+    $ ./chapters query book 'section[table[not(title)]]' --show id
+    one	9	50	1	
+    two	0	74	0	intro
+
+- The value is the one that a condition would compare, but each tab, line feed or carriage return
+  that's still in it is printed as one space. The column is empty if the element hasn't got one.
+- NAME is written as in `[@NAME]`, without the `@`, and anything else is refused. The path needn't
+  mention it.
+- With `--count`, only the count is printed.
+
 **Books from before attributes were kept** still open, and may mix old and new generations. Any path
 without an attribute condition works on both. A path with one is refused if it covers an old
-chapter, and each such chapter is named as one to load again. Once this version has changed a book,
-don't go back to an earlier one, which would call the catalog damaged.
+chapter, and each such chapter is named as one to load again. `--show` is refused in the same way if
+an old chapter has a match, since an empty column would say that the element has no such attribute.
+That doesn't apply with `--count`. Once this version has changed a book, don't go back to one that
+kept no attributes, which would call the catalog damaged.
 
 ## How it's stored
 
 Each load writes a new file such as `12.index`, with a sorted list of (start, end, depth) for each
 element name, and one of (start, value) for each attribute name. It then replaces `catalog`, which
 names each chapter's generation, in one atomic step, and only after that removes the old file. A
-query reads just the lists that its path names, tests their checksums, and joins them in one pass for
-each step or condition. For `*`, it merges all the elements' lists. Commands may run at the same time.
+query reads just the lists that its path and `--show` name, tests their checksums, and joins them in
+one pass for each step or condition, and one for `--show`. For `*`, it merges all the elements' lists.
+Commands may run at the same time.
 
 A load holds its chapter in memory, and a query its lists and matches. A 180 MB chapter with ten
 million elements loaded in 1.3 s and 430 MB, and a query with two million matches took 0.5 s.
 `*[not(*)]` took 1.1 s and 960 MB there. A chapter with ten million elements and twenty million
 attributes loaded in 2.5 s and 1.6 GB, and `*[@id="n7777"]` took 1.4 s among its ten million ids.
+`--show id` took 0.2 s and 140 MB for a million matches, and 1.6 s and 1.3 GB for ten million.
 
 ## What's proved, and what's tested
 
@@ -116,12 +133,17 @@ Of a query that succeeds:
   that match the path's steps and meet all their conditions, each once and in document order.
 - So `P[C]` and `P[not(C)]` between them give each match of `P` exactly once.
 - If the path has an attribute condition anywhere, every chapter that it covers kept its attributes.
-- It prints that whole answer, or its count, and nothing else.
+- Those matches don't depend on `--show`. With it, and without `--count`, each match comes from a
+  chapter that kept its attributes. If that chapter's file holds what its load saved, the match has
+  the value that a condition on NAME finds on it in that same index, or none if there isn't one.
+- It prints that whole answer, or its count, and nothing else. `--show` only adds a tab and the value
+  to each line, with spaces for the value's tabs, line feeds and carriage returns.
 
 Of a query that doesn't:
 - It prints no matches unless it has the whole answer.
-- It's only refused for old chapters if the path has an attribute condition, and the refusal has
-  exactly the old chapters that it covers. Printing their names is only tested.
+- It's only refused for old chapters if the path has an attribute condition, or it lists matches with
+  `--show`. The first refusal has exactly the old chapters that it covers, and the second just those
+  of them that have a match, if their files are as they were saved. Printing the names is only tested.
 - An index file that opens, and holds what its load saved, is never called damaged. Damage to an index
   is only reported if the catalog is unchanged afterward, or after taking the lock and trying again.
 
@@ -152,7 +174,9 @@ list that's read is in order. A checksum has 32 bits, so it catches accidents, a
 - That good markup is accepted and bad markup refused, and that the tree has just the text's elements,
   under their names, at their offsets and with their attributes' values. Also reading a path into steps
   and conditions. Both are compared with a model that walks a tree.
-- That conditions and `*` stay quick with a million nested elements, or a million different values.
+- That conditions and `*` stay quick with a million nested elements, or a million different values,
+  and `--show` with a million matches.
+- Which names `--show` accepts.
 - That valid commands succeed, the other exit codes, and what `load` and `list` print.
 - That different generations and the catalog have different file names, and that old files do go.
 - That damage is noticed, with every flipped bit and cut of small files, and with failing reads.
