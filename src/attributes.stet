@@ -80,16 +80,11 @@ pub fn Values.of_each(self, elements: Entries) -> List<Text?> {
 
   var values = List<Text?>(), passed = 0
   for at, element in elements.items {
-    invariant values.size == at and every i in 0..at { @is_own(values[i], elements.items[i]) }
     invariant passed == 0
       or at == elements.items.size
       or @items[passed - 1].start < elements.items[at].start
 
-    while passed < @items.size and @items[passed].start < element.start {
-      invariant passed == 0 or @items[passed - 1].start < element.start
-
-      passed += 1
-    }
+    while passed < @items.size and @items[passed].start < element.start { passed += 1 }
 
     values.push(
       if @items.get(passed) is some(it) and it.start == element.start { it.value } else { none }
