@@ -112,14 +112,16 @@ attributes loaded in 2.5 s and 1.6 GB, and `*[@id="n7777"]` took 1.4 s among its
 
 ## What's proved, and what's tested
 
-**Proved, for every input.** Of every command:
+**Proved, for every input,** within the limits that follow these lists.
+
+Of every command:
 - Apart from `--help`, it only exits with 0 if it succeeded, with the arguments that it was given.
 - Only `load` loads a chapter and only `delete` deletes one, and just the one that was named.
 
 Of the markup:
 - A chapter that's accepted is indexed as a tree. One element is around all the others, no two spans
-  partly overlap, and each depth is one more than that of the nearest element around it. So the
-  joins' "parent" is that nearest element.
+  partly overlap, and each depth is one more than that of the nearest element around it. So
+  `a/b` finds a `b` just when the nearest element around it is an `a`.
 
 Of the order of chapters:
 - Names are compared by the rule above, for any bytes and numbers of any length. Of two different
@@ -129,46 +131,54 @@ Of the order of chapters:
 Of a query that succeeds:
 - It reads the chapters from one catalog, and answers for the one that was asked for, or else for
   each of them once, in that same order.
-- If a chapter's file holds what its load saved, the answer has exactly the elements of that index
-  that match the path's steps and meet all their conditions, each once and in document order.
-- So `P[C]` and `P[not(C)]` between them give each match of `P` exactly once.
-- If the path has an attribute condition anywhere, every chapter that it covers kept its attributes.
-- Those matches don't depend on `--show`. With it, and without `--count`, each match comes from a
-  chapter that kept its attributes. If that chapter's file holds what its load saved, the match has
-  the value that a condition on NAME finds on it in that same index, or none if there isn't one.
-- It prints that whole answer, or its count, and nothing else. `--show` only adds a tab and the value
+- A chapter's answer has exactly the elements of its index that match the path's steps and meet all
+  their conditions, each once and in document order.
+- So for a path `P` and a condition `C`, `P[C]` and `P[not(C)]` between them give each match of `P`
+  exactly once.
+- `--show` doesn't change the matches. Each one's value is the one that a condition would find on it,
+  and comes from the same index as its offsets.
+- It never tests or shows an attribute in an old chapter, one loaded before attributes were kept.
+- It prints the whole answer, or its count, and nothing else. `--show` only adds a tab and the value
   to each line, with spaces for the value's tabs, line feeds and carriage returns.
 
 Of a query that doesn't:
 - It prints no matches unless it has the whole answer.
-- It's only refused for old chapters if the path has an attribute condition, or it lists matches with
-  `--show`. The first refusal has exactly the old chapters that it covers, and the second just those
-  of them that have a match, if their files are as they were saved. Printing the names is only tested.
-- An index file that opens, and holds what its load saved, is never called damaged. Damage to an index
-  is only reported if the catalog is unchanged afterward, or after taking the lock and trying again.
+- It only asks for old chapters to be loaded again in two cases. With an attribute condition, it asks
+  for every old chapter that it covers. Otherwise, when it would list matches with `--show`, it asks
+  for just the old chapters that have a match. Printing their names is only tested.
+- An intact index file that can be opened is never called damaged.
+- Before it reports a damaged index, it reads the catalog again. If a load or a delete has changed
+  that, it takes the lock and tries once more.
 
 Of any query:
-- It only takes the lock, which holds loads up, after it has seen the catalog change.
+- It only takes the lock, which makes loads and deletes wait, after it has seen the catalog change.
 
 Of loads and deletes:
-- Each takes the writers' lock and syncs the folder before it reads the catalog, and still holds
-  that lock whenever it saves a file or removes an index.
+- Each takes the lock and syncs the folder before it reads the catalog, and still holds that lock
+  whenever it saves a file or removes an index.
 - A load saves no index until the book has a catalog, and only starts a new book if it found neither
   a catalog nor an index file. Telling index files by their names is only tested.
-- A load saves its index to its generation's file before the catalog names it, under a number above
-  any that the catalog has given out. Those bytes hold every list of the index, both of elements and
-  of attributes, and it saves no other index. Every save is a durable one.
-- Each only succeeds, and a load is only reported, once a durable save to the catalog's file has
-  returned. Those bytes read back as a catalog with the change, and every other chapter as it was.
+- A load saves just one index file, with all of the index's elements and attributes, before the
+  catalog names it. Its number is above any that the catalog has given out.
+- Each only succeeds, and a load is only reported, once its files have been saved and synced. The new
+  catalog has the change, and every other chapter as in the catalog that the command read.
 - An index file is only removed once a catalog without its number has been saved. A cleanup tries to
   remove every such file that it finds, even if some can't be removed.
 - A command that exits with 1 or 2 has saved no index and no catalog, and removed no index.
 
-These proofs are about one command's calls. They don't say what the disk keeps after a crash, or what
-other commands do meanwhile, and they don't rule out a panic.
+**Where the proofs stop:**
+- What they say of matches and values holds if the index file is intact, just as its load saved it.
+  That the index agrees with the chapter's text, and that a path is read as you meant, is only tested.
+- They don't cover reading the chapter's file. If it's overwritten during its load, the load may
+  succeed with part of the old text and part of the new (bug 2 in REVIEWS.md).
+- They assume that BOOK is the same folder throughout a command. If another book is moved or linked
+  there during a load, that book's chapters and the load can both be lost (bug 1 in REVIEWS.md).
+- They're about one command at a time. They don't say what the disk keeps after a crash, or what other
+  commands do meanwhile, and they don't rule out a panic.
 
 **Checked at run time:** the checksum of the catalog and of each block that's read, and that each
 list that's read is in order. A checksum has 32 bits, so it catches accidents, and not forgery.
+Nor does it show that a catalog is the latest, if an older copy has been put back.
 
 **Only tested:**
 - That good markup is accepted and bad markup refused, and that the tree has just the text's elements,
@@ -177,6 +187,7 @@ list that's read is in order. A checksum has 32 bits, so it catches accidents, a
 - That conditions and `*` stay quick with a million nested elements, or a million different values,
   and `--show` with a million matches.
 - Which names `--show` accepts.
+- That books saved by earlier versions can still be read.
 - That valid commands succeed, the other exit codes, and what `load` and `list` print.
 - That different generations and the catalog have different file names, and that old files do go.
 - That damage is noticed, with every flipped bit and cut of small files, and with failing reads.
