@@ -66,3 +66,69 @@ parts have to join into good markup, as after an edit that keeps the length. A s
 - Books written by the build from before attributes (adc578e), alone and mixed with new chapters.
 - A million matches, levels, names or attributes, a 4.4 GB chapter, 2.3 GB of values, 3,000 chapters,
   a path of 60,000 steps, and nesting of 100 and 101. No command took 10 s.
+
+## 2027-01-06, a second review, at 7f9f007
+
+The code hasn't changed, so bugs 1 and 2 are still open. Bug 1 reaches further than was known, and
+there's one small new bug.
+
+### More of bug 1: `delete` destroys the new book too
+
+    for name in 1 2; do echo '<s id="a"/>' | tmp/main load live $name -; done
+    for name in w x y; do echo '<s/>' | tmp/main load next $name -; done
+    strace -o /dev/null -e inject=renameat:delay_enter=1s tmp/main delete live 1 &
+    sleep 0.5; mv live live.old; mv next live; wait $!
+
+**Right:** `w`, `x` and `y` can still be queried. A finished load is never lost, and deleting one chapter
+leaves the others alone (rules 4 and 5 in NOTES.md).
+
+**Seen,** in 3 runs of 3: the delete exits with 0 and prints nothing. The index files of `w` and `y` are
+gone, and `query live s` exits with 3. strace stands in for a slow disk, and this wasn't tried without
+it. README.md only warns of this for a load.
+
+### 3. A book whose path ends in `/.` can be read, but not changed
+
+    echo '<s/>' | tmp/main load dotted 1 -
+    tmp/main list dotted/.
+    echo '<s/>' | tmp/main load dotted/. 2 -
+    tmp/main delete dotted/. 1
+
+**Right:** all four succeed, since `dotted/.` is the folder `dotted`. A script gets such a path from
+`"$PWD/$book"` when the book is `.`.
+
+**Seen,** every time: `list` and `query` work, but `load` and `delete` exit with 3, which README.md keeps
+for damage or a failure of the disk or the output. They say "the path or the operation is invalid", and
+don't name the path. Nothing is lost. `./.` fails too, while `.`, `dotted/` and `dotted/./` work.
+
+### For the owner to decide
+- **An XPath axis is taken for part of a name,** since names may have `:`. So
+  `table[not(ancestor::section)]` and `table[not(child::title)]` list every table, with exit code 0.
+  That fits NOTES.md, but an editor who knows XPath gets a wrong list, where `[1]` would be refused.
+- **A chapter's file is refused if it's a link in the book's folder that leads out of it.** After
+  `ln -s ../one.xml book/one.xml`, `load book 1 book/one.xml` exits with 1, and tells the user to edit
+  package.stet. The same path loads into any other book, and `-` works. With `.` as the book, this
+  rules out a linked folder of drafts.
+- **A new index file has the loader's umask,** while the catalog keeps its mode. So after
+  `chmod 600 book/*`, a reload leaves that chapter's names and values with mode 644 again. And a load under
+  `umask 077` puts a file with mode 600 in a shared book, which every query of the whole book needs.
+- **A load that finds the disk full as it saves the catalog leaves its whole index behind.** Only a load
+  or a delete that succeeds removes it, and both need free space first. Seen with injected errors.
+- **Running out of memory exits with 102** and a stack trace, which README.md doesn't give. The book
+  is unharmed.
+
+### Tried, with nothing wrong
+- Power cuts, by replaying the real system calls on a model of a disk that drops unsynced data and any
+  subset of unsynced names. That gave 13,900 states in 71 runs of loads and deletes, most with a real
+  kill first. The model did find losses once it was made to ignore syncs.
+- 24,000 mutated chapters and 12,000 mutated paths, against a separate grammar, with the offsets and
+  values of the 9,000 chapters that were good. The one difference is harmless: a form feed is accepted
+  before `=`, and before a closing tag's `>`.
+- The order of 1,088 random names, with ties, long numbers and bytes that aren't UTF-8.
+- Odd names for BOOK and FILE, names that start with a dash, `--`, copies of a book made of hard or
+  symbolic links, and a link planted at the next index's name.
+- Input from a socket, a terminal, a non-blocking pipe and a partly read file. A stalled reader of the
+  output, which doesn't hold up a load. SIGINT, SIGTERM, SIGHUP and SIGSTOP. Limits on open files, file
+  size and stack, and a disk without locks.
+- A book replaced during a query, or while a load waits for the lock, and 200 first loads at once.
+- Text meant to be slow, such as 50 MB of `-` in a comment, 30 MB of `&` or of leading zeros in a value,
+  five million repeats of an attribute, and 2,000 interleaved names under `*`. No command took 2 s.
