@@ -506,6 +506,17 @@ test "a mistyped folder isn't taken for an empty book" with scenarios {
   })
 }
 
+test "a book whose path ends in /. can be started and changed" with scenarios {
+  with_tool(() => {
+    write_file("one.xml", `<section><table/><db:table xml:id="std::map"/></section>`)
+    expect output("load dotted/. 1 one.xml") == "1\t1\t3\n"
+    expect output("load dotted/. 2 -", input: `<c><a::b c::d="1"/><table/></c>`) == "2\t2\t3\n"
+    expect output("list dotted") == "1\t1\t3\n2\t2\t3\n"
+    expect output("delete dotted/. 1") == ""
+    expect output("query dotted/. '*'") == "2\t0\t31\t0\n2\t3\t19\t1\n2\t19\t27\t1\n"
+  })
+}
+
 test "a file that's given as the book is refused by every command" with scenarios {
   book = each("first", "first/below")
   command = each("load {book} a second", "delete {book} a", "list {book}", "query {book} s")
