@@ -517,6 +517,49 @@ test "a book whose path ends in /. can be started and changed" with scenarios {
   })
 }
 
+// Returns a folder's plain path, and each of several other ways to write it.
+fn each_spelling() -> (Text, Text) {
+  plain = each("book", "shelf/book", ".")
+  (plain, "{each("", "./")}{plain}{each("/", "/.", "/./", "//.", "/./.")}")
+}
+
+test "however a book's path is written, every command takes it as the plain one" with scenarios {
+  (plain, book) = each_spelling()
+  with_tool(() => {
+    for command in ["list {book}", "query {book} s", "delete {book} a"] {
+      ran = run_command(command)
+      expect ran.exit_code == 1 and ran.stderr.contains("nothing has been loaded")
+    }
+
+    expect output("load {book} a first") == "a\t1\t5\n"
+    scenarios.power_loss()
+    expect output("load {plain} b second") == "b\t2\t4\n"
+    expect output("list {book}") == "a\t1\t5\nb\t2\t4\n"
+    expect output("query {book} /s") == "a\t0\t29\t0\nb\t0\t22\t0\n"
+    expect output("delete {book} b") == ""
+    expect output("list {plain}") == "a\t1\t5\n"
+  })
+}
+
+// Only a query's second try takes the lock.
+test "however a book's path is written, a query that's overtaken is tried again" with scenarios {
+  (plain, book) = each_spelling()
+  with_tool(() => {
+    _ = output("load {plain} a first")
+    for operation in 1..=most_operations {
+      (found, loaded) = sim.pause_at_file_operation(
+        operation,
+        1m,
+        () => output("query {book} /s"),
+        _ => output("load {plain} a first"),
+      )
+
+      expect found == "a\t0\t29\t0\n"
+      if operation == most_operations { expect loaded is none }
+    }
+  })
+}
+
 test "a file that's given as the book is refused by every command" with scenarios {
   book = each("first", "first/below")
   command = each("load {book} a second", "delete {book} a", "list {book}", "query {book} s")
