@@ -18,7 +18,8 @@ claim before store.remove_index(folder, number, _) {
 // There's no other way to change a book.
 claim never uses files except [
   files.read,
-  io.lock,
+  io.Folder.open_to_edit,
+  io.Folder.lock,
   io.make_folders,
   io.sync,
   store.write_index,

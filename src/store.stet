@@ -39,7 +39,7 @@ pub fn load(folder: Path, name: ChapterName, index: Index) -> Generation {
   proved require tree.is_tree(index.elements)  // The joins' answers only mean something in a tree.
 
   // It builds on this book's catalog as it is once it has the lock, and writes only to this book.
-  claim io.lock.calls.size <= 1
+  claim io.Folder.lock.calls.size <= 1
   claim before read_catalog(from) { from == folder and lock_to_write(folder) returned _ }
   claim before write_index(to, _, _, _) { to == folder }
   claim before commit(to, _, _) { to == folder }
@@ -109,7 +109,7 @@ spec fn starts_book(book: Catalog) -> Bool {
 
 pub fn delete(folder: Path, name: ChapterName) {
   // It builds on this book's catalog as it is once it has the lock, and writes only to this book.
-  claim io.lock.calls.size <= 1
+  claim io.Folder.lock.calls.size <= 1
   claim before read_catalog(from) { from == folder and lock_to_write(folder) returned _ }
   claim before commit(to, _, _) { to == folder }
 
@@ -149,7 +149,7 @@ pub fn find(
   only: ChapterName?,
   shown: Text?,
 ) -> List<(ChapterName, Answer)> {
-  claim never uses files except [files.read, io.lock]
+  claim never uses files except [files.read, io.Folder.lock]
   claim before read_catalog(from) { from == folder }
 
   // The whole answer comes from one catalog.
@@ -184,12 +184,12 @@ pub fn find(
 
   claim before find_in_book(_, book, _, _, _) {
     find_in_book never called
-      or (io.lock(lock_path(folder)) returned _
-        and after io.lock(_) returned _ { read_catalog returned some(book) })
+      or (lock_to_read(folder) returned _
+        and after lock_to_read(_) returned _ { read_catalog returned some(book) })
   }
 
   // It only holds writers off once one has got through, so queries can't keep them out for good.
-  claim before io.lock(_) {
+  claim before io.Folder.lock(_, _, _) {
     any read_catalog(_) returned one {
       any read_catalog(_) returned other { one != other }
     }
@@ -200,7 +200,7 @@ pub fn find(
   first = read_existing_catalog(folder)
   find_in_book(folder, first, path, only, shown) catch Problem.damaged(file) {
     if read_existing_catalog(folder) == first { fail Problem.damaged(file) }
-    _lock = io.lock(lock_path(folder), shared: true)
+    _lock = lock_to_read(folder)
     find_in_book(folder, read_existing_catalog(folder), path, only, shown)
   }
 }
@@ -415,14 +415,28 @@ spec fn is_as_saved(folder: Path, generation: Generation, contents: [u8], whole:
     and index_file.stores(contents, generation.directories(), whole)
 }
 
+fn lock_to_read(folder: Path) -> io.Lock {
+  claim if succeeds {
+    any io.Folder.open_to_read(path) returned opened {
+      path == folder and any io.Folder.lock(locked, _, _) returned _ { identical(locked, opened) }
+    }
+  }
+
+  io.Folder.open_to_read(folder).lock(shared: true)
+}
+
 fn lock_to_write(folder: Path) -> io.Lock {
   claim before io.sync(_) {
-    any io.lock(path, _, shared) returned _ { path == lock_path(folder) and not shared }
+    any io.Folder.open_to_edit(path) returned opened {
+      path == folder and any io.Folder.lock(locked, _, shared) returned _ {
+        identical(locked, opened) and not shared
+      }
+    }
   }
 
   claim if succeeds { io.sync(folder) returned _ }
 
-  lock = io.lock(lock_path(folder)) catch e {
+  lock = io.Folder.open_to_edit(folder).lock() catch e {
     match e.reason {
       :missing => fail no_book(folder)
       :not_folder => fail not_folder(folder)
@@ -546,9 +560,6 @@ fn remove_index(folder: Path, number: Int, _lock: io.Lock) {
 
   io.remove(index_path(folder, number), durable: false)
 }
-
-// The slash makes it a lock on the folder, which is never created as a file.
-fn lock_path(folder: Path) -> Path { "{folder}/" }
 
 fn catalog_path(folder: Path) -> Path { "{folder}/catalog" }
 
