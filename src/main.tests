@@ -1,5 +1,6 @@
 // These tests run the real main on a simulated machine.
 import codec
+import io
 import random
 import sim
 import tasks
@@ -804,6 +805,29 @@ test "whatever fails among three loads at once, none that finished is lost" with
     }
 
     expect output("query book n --chapter b") == "b\t9\t13\t3\nb\t21\t25\t1\n"
+  })
+}
+
+fn move(from: Path, to: Path) {
+  scenarios.main_host().run_function(() => io.rename(from, to))
+}
+
+test "a book that's moved to BOOK while a load is saving keeps its chapters" with scenarios {
+  with_book(() => {
+    for name in ["w", "x", "y", "z"] { _ = output("load rebuilt {name} second") }
+    scenarios.set_disk_fault(:slow(1s))
+    loader = scenarios.start_command("load book c second")
+    while not files_in_book().any(path => path.contains("3.index")) {
+      expect loader.wait_for_exit(100ms) is none
+    }
+
+    scenarios.set_disk_fault(:ok)
+    move("book", "book.old")
+    move("rebuilt", "book")
+    expect loader.wait_for_exit(1m) == 0
+    expect output("list book") == "w\t1\t4\nx\t2\t4\ny\t3\t4\nz\t4\t4\n"
+    expect output("query book n --count") == "8\n"
+    expect output("query book.old n --chapter c") == "c\t6\t10\t2\nc\t10\t14\t2\n"
   })
 }
 
