@@ -1,5 +1,6 @@
 // These tests run the real main on a simulated machine.
 import codec
+import file_details
 import io
 import random
 import sim
@@ -828,6 +829,68 @@ test "a book that's moved to BOOK while a load is saving keeps its chapters" wit
     expect output("list book") == "w\t1\t4\nx\t2\t4\ny\t3\t4\nz\t4\t4\n"
     expect output("query book n --count") == "8\n"
     expect output("query book.old n --chapter c") == "c\t6\t10\t2\nc\t10\t14\t2\n"
+  })
+}
+
+fn link_book_to(folder: Path) {
+  scenarios.main_host().run_function(() => file_details.make_symlink(folder, "link"))
+  move("link", "book")
+}
+
+// Returns the name and the bytes of each file in a folder.
+fn contents_of(folder: Str) -> Map<Text, List<u8>> {
+  var contents = Map<Text, List<u8>>()
+  scenarios.main_host().edit_disk(
+    disk => for path, bytes in disk.files {
+      if path.strip_prefix("{folder}/") is some(name) { contents[name] = bytes }
+    }
+  )
+
+  contents
+}
+
+// Makes two books whose files have the same names, each with leftovers for a cleanup to remove.
+fn make_two_books(live: Str, next: Str) {
+  for name in ["a", "b"] { _ = output("load {live} {name} first") }
+  for name in ["x", "y", "a", "z"] { _ = output("load {next} {name} -", input: "<{name}/>") }
+  for book in [live, next] {
+    for name in ["9.index", ".9.index.0123456789abcdef.saving~"] { write_file("{book}/{name}", "") }
+  }
+}
+
+test "whenever another book is put at BOOK, a change is whole in one and absent from the other"
+    with scenarios {
+  command = each("load book a second", "load book c second", "delete book a")
+  is_link = each(false, true)
+  operation = each(1..=most_operations)
+  with_tool(() => {
+    // These twins show what the command makes of each book when it's left in peace.
+    make_two_books("live.twin", "next.twin")
+    for twin in ["live.twin", "next.twin"] { _ = output(command.replace("book", twin)) }
+
+    make_two_books("live", "next")
+    only_live_changed = (contents_of("live.twin"), contents_of("next"))
+    only_next_changed = (contents_of("live"), contents_of("next.twin"))
+    if is_link { link_book_to("live") } else { move("live", "book") }
+    (_, swapped) = sim.pause_at_file_operation(
+      operation,
+      1m,
+      () => output(command),
+      _ => {
+        if is_link { return link_book_to("next") }
+        move("book", "live")
+        move("next", "book")
+      },
+    )
+
+    if operation == most_operations { expect swapped is none }
+    scenarios.power_loss()
+    if not is_link {
+      move("book", if swapped is none { "live" } else { "next" })
+    }
+
+    now = (contents_of("live"), contents_of("next"))
+    expect now == only_live_changed or now == only_next_changed
   })
 }
 
