@@ -15,6 +15,19 @@ claim before store.remove_index(folder, number, _) {
   last store.commit(to, book, _) returned _ and to == folder and not book.uses_number(number)
 }
 
+// A command changes at most one book, wherever BOOK comes to lead. It opens just one folder to edit,
+// and can only save or remove a file through that.
+claim before io.Folder.open_to_edit(_) { io.Folder.open_to_edit never called }
+claim never uses files except [
+  files.read,
+  io.make_folders,
+  io.Folder.open_to_edit,
+  io.Folder.lock,
+  io.Folder.sync,
+  io.Folder.save,
+  io.Folder.remove,
+]
+
 // There's no other way to change a book.
 claim never uses files except [
   files.read,
