@@ -25,6 +25,8 @@
 12. When `--show` gives me a list, cutting off its fifth column leaves exactly what the query prints
     without the option.
 13. A value that's shown is that match's own, from the same generation as its offsets.
+14. A load or a delete never changes more than one book, or leaves either damaged, even if another
+    book is moved or linked to BOOK meanwhile.
 
 ## Other rules that a user would notice
 - Chapters are ordered by the bytes of their names, as `list` prints them, read as pieces: a whole run
@@ -60,7 +62,8 @@
 - A query that meets damage prints no matches. Loading or deleting that chapter mends the book.
 - If the catalog is damaged or lost, every command refuses, and the chapters have to be loaded into a
   new folder. A folder only counts as new if it has neither a catalog nor an index file.
-- In the book's folder, `catalog`, names such as `12.index` and the hidden files of unfinished saves
-  belong to the program. Other files are left alone.
+- In the book's folder, `catalog`, names such as `12.index` and the hidden files of their unfinished
+  saves belong to the program. Other files are left alone. If `catalog` has been made a symbolic link,
+  a load or a delete exits with 3, and changes nothing.
 - If an old file can't be removed, the command warns, removes the others and still succeeds. The next
   change tries again.

@@ -104,6 +104,11 @@ query reads just the lists that its path and `--show` name, tests their checksum
 one pass for each step or condition, and one for `--show`. For `*`, it merges all the elements' lists.
 Commands may run at the same time.
 
+A load or a delete opens the book's folder once, just before it waits for its turn, and works only in
+that folder. So if another book is moved or linked to BOOK after that, the change goes to the old book,
+wherever it is now, and the new one is left alone. A load that finds nothing at BOOK, as between two
+`mv` commands, starts a new book there. Switching a link by a rename leaves no such gap.
+
 A load holds its chapter in memory, and a query its lists and matches. A 180 MB chapter with ten
 million elements loaded in 1.3 s and 430 MB, and a query with two million matches took 0.5 s.
 `*[not(*)]` took 1.1 s and 960 MB there. A chapter with ten million elements and twenty million
@@ -154,6 +159,7 @@ Of any query:
 - It only takes the lock, which makes loads and deletes wait, after it has seen the catalog change.
 
 Of loads and deletes:
+- Each opens at most one folder to change, and saves and removes files only through that open folder.
 - Each takes the lock and syncs the folder before it reads the catalog, and still holds that lock
   whenever it saves a file or removes an index.
 - A load saves no index until the book has a catalog, and only starts a new book if it found neither
@@ -171,8 +177,6 @@ Of loads and deletes:
   That the index agrees with the chapter's text, and that a path is read as you meant, is only tested.
 - They don't cover reading the chapter's file. If it's overwritten during its load, the load may
   succeed with part of the old text and part of the new (bug 2 in REVIEWS.md).
-- They assume that BOOK is the same folder throughout a command. If another book is moved or linked
-  there during a load, that book's chapters and the load can both be lost (bug 1 in REVIEWS.md).
 - They're about one command at a time. They don't say what the disk keeps after a crash, or what other
   commands do meanwhile, and they don't rule out a panic.
 
@@ -190,6 +194,9 @@ Nor does it show that a catalog is the latest, if an older copy has been put bac
 - That books saved by earlier versions can still be read.
 - That valid commands succeed, the other exit codes, and what `load` and `list` print.
 - That different generations and the catalog have different file names, and that old files do go.
+- That a change is whole in one book, and the other keeps every byte, when a second book is moved or
+  linked to BOOK before any one of the change's file operations.
+- That a cleanup tells the book's unfinished saves from all other files.
 - That damage is noticed, with every flipped bit and cut of small files, and with failing reads.
 - That two commands at once act as if they took turns, that three at once lose no load, that a book
   being started isn't called damaged, and that a query holds the lock throughout its second try.

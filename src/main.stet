@@ -1,6 +1,5 @@
 // The command line. README.md describes the commands, their output and the exit codes.
 import cli
-import file_changes
 import io
 import system { raw_name_bytes }
 import ./catalog { ChapterName, Generation }
@@ -11,13 +10,16 @@ import ./query
 import ./store { Answer }
 
 // An index file is only removed once a catalog that doesn't name it has been saved.
-claim before store.remove_index(folder, number, _) {
-  last store.commit(to, book, _) returned _ and to == folder and not book.uses_number(number)
+claim before store.remove_index(from, number) {
+  last store.commit(_, book) returned _
+    and not book.uses_number(number)
+    and every store.commit(to, _) returned _ { identical(to, from) }
 }
 
-// A command changes at most one book, wherever BOOK comes to lead. It opens just one folder to edit,
-// and can only save or remove a file through that.
+// A command changes at most one book, wherever BOOK comes to lead. It opens just one folder to
+// edit, and can only save or remove a file through that.
 claim before io.Folder.open_to_edit(_) { io.Folder.open_to_edit never called }
+
 claim never uses files except [
   files.read,
   io.make_folders,
@@ -34,11 +36,11 @@ claim never uses files except [
   io.Folder.open_to_edit,
   io.Folder.lock,
   io.make_folders,
-  io.sync,
+  io.Folder.sync,
   store.write_index,
   store.commit,
   store.remove_index,
-  file_changes.remove_temps,
+  store.remove_unfinished_save,
 ]
 
 claim never uses store.write_index except [store.load]

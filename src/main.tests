@@ -470,6 +470,19 @@ test "old generations and leftovers are removed, and other files are kept" with 
   })
 }
 
+test "only the unfinished saves of the book's own files are removed" with scenarios {
+  with_book(() => {
+    for name in [".notes.0123456789abcdef.saving~", ".catalog.mine.saving~", ".catalog.swp"] {
+      write_file("book/{name}", "mine")
+    }
+
+    kept = files_in_book().filter(path => path != "book/2.index")
+    for name in ["catalog", "9.index"] { write_file("book/.{name}.0123456789abcdef.saving~", "") }
+    _ = output("delete book b")
+    expect files_in_book() == kept
+  })
+}
+
 test "a cleanup that fails doesn't fail the load" with scenarios {
   with_book(() => {
     write_file("book/9.index/stuck", "")
