@@ -907,6 +907,30 @@ test "whenever another book is put at BOOK, a change is whole in one and absent 
   })
 }
 
+fn sections(id: Str, count: Size) -> Text { "<c>\n{"<s id=\"{id}\"/>\n".repeat(count)}</c>\n" }
+
+// Loads one.xml, which changes from `before` to `after` just ahead of the nth file operation.
+fn load_during_save(operation: Int, before: Str, after: Str) -> CommandResult {
+  write_file("one.xml", before)
+  scenarios.wait(1s)
+  (ran, _) = sim.pause_at_file_operation(
+    operation,
+    1m,
+    () => run_command("load book one one.xml"),
+    _ => write_file("one.xml", after),
+  )
+
+  ran
+}
+
+test "a file that's saved during its load isn't indexed as a mixture" with scenarios {
+  operation = each(1..=most_operations)
+  with_book(() => {
+    _ = load_during_save(operation, sections("old", 1000), sections("new", 1000))
+    expect output(`query book 's[@id="new"]' --count`) is "0\n" | "1000\n"
+  })
+}
+
 type Name = one | two | three
 type Action = put(Name, Tag, List<Stroke>) | drop(Name) | cut_power
 type History = List<Action> where it.size <= 8
