@@ -27,6 +27,7 @@
 13. A value that's shown is that match's own, from the same generation as its offsets.
 14. A load or a delete never changes more than one book, or leaves either damaged, even if another
     book is moved or linked to BOOK meanwhile.
+15. A file whose size or modification time changed while it was read is never indexed from that reading.
 
 ## Other rules that a user would notice
 - Chapters are ordered by the bytes of their names, as `list` prints them, read as pieces: a whole run

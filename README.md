@@ -40,6 +40,18 @@ for a damaged book or a failure of the disk or the output. After a 3, a change h
 or not at all, and it's safe to try again. A list of chapters or matches whose reader has gone, as
 after `| head`, ends quietly with 141.
 
+**A file that changes during its load** is refused with exit code 1, if it's a regular file and its size
+or modification time isn't the same after the reading as before. Load it again once it's saved. That
+rule can't notice:
+- A change that leaves both as they were. The size may be kept and the time put back, as by `cp -p`, or
+  the write may come within one tick of the disk's clock, or through a memory mapping. A network disk
+  may also report an old size and time.
+- A save that began before the reading, and is paused or still inside one long write throughout it.
+  What has been written so far is then only refused if it's bad markup.
+- Anything about standard input, even `- < file`, or a pipe. They're taken as they come.
+
+A save that renames a new file into place is safe, as the load gets the whole of the file that it opened.
+
 **Markup** is like XML, in UTF-8: one outermost element, with `<a>…</a>` and `<a/>` nested in it. Text,
 comments, CDATA and `<?…?>` are passed over. Some things that XML forbids are accepted, such as a
 bare `&` or a repeated attribute. A DOCTYPE is refused.
@@ -175,8 +187,7 @@ Of loads and deletes:
 **Where the proofs stop:**
 - What they say of matches and values holds if the index file is intact, just as its load saved it.
   That the index agrees with the chapter's text, and that a path is read as you meant, is only tested.
-- They don't cover reading the chapter's file. If it's overwritten during its load, the load may
-  succeed with part of the old text and part of the new (bug 2 in REVIEWS.md).
+- They don't cover reading the chapter's file.
 - They're about one command at a time. They don't say what the disk keeps after a crash, or what other
   commands do meanwhile, and they don't rule out a panic.
 
@@ -196,6 +207,8 @@ Nor does it show that a catalog is the latest, if an older copy has been put bac
 - That different generations and the catalog have different file names, and that old files do go.
 - That a change is whole in one book, and the other keeps every byte, when a second book is moved or
   linked to BOOK before any one of the change's file operations.
+- That a file whose size or time changes during its reading is refused, with a save before each of the
+  load's file operations.
 - That a cleanup tells the book's unfinished saves from all other files.
 - That damage is noticed, with every flipped bit and cut of small files, and with failing reads.
 - That two commands at once act as if they took turns, that three at once lose no load, that a book

@@ -86,14 +86,24 @@ fn load(book: Path, chapter: ChapterName, file: cli.FileOrDash) {
 }
 
 fn read_markup(file: cli.FileOrDash) -> Index {
-  contents = io.reader_or_stdin(file.path()).read_all() catch e {
-    fail Refused { message: e.unquoted() }
+  contents = read_contents(file.path()) catch e {
+    // A Reader fails with :busy if its file has become shorter.
+    if e.reason is not :changed | :busy { fail Refused { message: e.unquoted() } }
+    fail Refused { message: "{file.text()}: the file changed while it was being read" }
   }
 
   text = contents.utf8() else fail Refused { message: "{file.text()}: the text isn't UTF-8" }
   markup.index(text) catch e {
     fail Refused { message: "{file.text()}:{e.line}:{e.column}: {e.message}" }
   }
+}
+
+// Reads standard input if there's no path. `io.read` won't do, as it accepts a file that has grown.
+fn read_contents(source: Path?) -> List<u8> {
+  path = source else return io.stdin().read_all()
+  file = io.open(path)
+  if file.stat().kind is not :file { return file.reader().read_all() }
+  file.fail_if_changed(() => file.reader().read_all())
 }
 
 fn find(book: Path, path: Str, options: QueryOptions) {

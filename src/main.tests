@@ -981,6 +981,16 @@ test "any change of size or time during the reading refuses the load, and names 
   })
 }
 
+test "a file that's replaced by a rename during its load is indexed whole" with scenarios {
+  operation = each(1..=most_operations)
+  with_book(() => {
+    write_file("new.xml", sections("new", 1500))
+    expect load_during(operation, () => move("new.xml", "one.xml")).exit_code == 0
+    counts = ["old", "new"].map(id => output("query book 's[@id=\"{id}\"]' --count"))
+    expect counts == ["1000\n", "0\n"] or counts == ["0\n", "1500\n"]
+  })
+}
+
 type Name = one | two | three
 type Action = put(Name, Tag, List<Stroke>) | drop(Name) | cut_power
 type History = List<Action> where it.size <= 8

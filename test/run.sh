@@ -82,6 +82,15 @@ expect_exit 3 to_full_disk query shelf/book note --count
 expect_exit 3 to_full_disk query shelf/book note --show id
 expect_exit 3 to_full_disk list shelf/book
 
+# A pipe is taken as it comes, though each write changes its time.
+mkfifo pipe
+slowly() { printf '<a>'; sleep 0.2; printf '<b/></a>'; }
+slowly > pipe &
+expect_exit 0 "$PROGRAM" load piped one pipe
+expect_output 'one\t1\t2\n'
+slowly | expect_exit 0 "$PROGRAM" load piped one /dev/stdin
+expect_output 'one\t2\t2\n'
+
 expect_exit 1 "$PROGRAM" load shelf/book one missing.xml
 expect_text err 'no such file or folder'
 
