@@ -168,6 +168,21 @@ test "--show refuses anything but a name, even with --count" with scenarios {
   })
 }
 
+test "an axis is refused, though a chapter's names may have ::" with scenarios {
+  with_tool(() => {
+    _ = output("load book 1 -", input: `<section><table/><db:table xml:id="std::map"/></section>`)
+    expect run_command("query book 'table[not(ancestor::section)]'")
+      == failure(1, "column 19 of the path: axes aren't supported")
+    expect output(`query book 'db:table[@xml:id="std::map"]' --show xml:id`)
+      == "1\t17\t46\t1\tstd::map\n"
+
+    expect output("load book 2 -", input: `<c><a::b c::d="1"/><table/></c>`) == "2\t2\t3\n"
+    expect output("query book 'c/*'") == "2\t3\t19\t1\n2\t19\t27\t1\n"
+    expect run_command("query book '*' --show c::d")
+      == failure(1, "--show needs an attribute's name, such as id")
+  })
+}
+
 test "a refused path's column counts characters, even past a line break" with scenarios {
   with_book(() => {
     expect run_command("query book 's[@k=\"é\n\"'")
