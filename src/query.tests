@@ -113,6 +113,34 @@ test "a bad condition on an attribute is refused, with its place" {
   expect refusal("a/@k") == "3: expected a name" and refusal("a[b/@k]") == "5: expected a name"
 }
 
+test "wherever a path has a name, it's refused just if it has ::, at the first of those colons" {
+  (before, after) = each(
+    ("", ""),
+    ("/", "/b"),
+    ("é:b//", "[c]"),
+    ("b[", "]"),
+    ("b[.//", "/c]"),
+    ("b[not(c/", ")]"),
+    ("b[@", "]"),
+    ("b[@k='::'][not(@", "='::')]"),
+  )
+
+  for number in 0..3.pow(4) {
+    letters = ["a"] + List.filled_by(4, at => ["é", "-", ":"][number / 3.pow(at) % 3])
+    name = letters.join("")
+    pair = [0, 1, 2, 3].find_where(at => letters[at] == ":" and letters[at + 1] == ":")
+    expect refusal("{before}{name}{after}")
+      == if pair is some(at) {
+        "{before.char_count() + at + 1}: axes aren't supported"
+      } else {
+        "accepted"
+      }
+
+    expect is_attribute_name(name) == (pair is none)
+    expect starts("*[@k='{name}']", "<{name} {name}='' k='{name}'/>") == [0]
+  }
+}
+
 fn nested(opener: Str, closer: Str, depth: Size) -> Text {
   "{opener.repeat(depth)}a{closer.repeat(depth)}"
 }
