@@ -87,6 +87,10 @@ introduction's tables that cite no source:
 Brackets and `not(` may nest 100 deep, counted together. A deeper path is refused, with its column.
 So is any other form, such as `[]`, `[1]`, `[//note]` or a space outside quotes.
 
+XPath's axes, such as `ancestor::section`, aren't supported, so a path with `::` in a name is refused,
+with the column of the first of those colons. `db:table`, `xml:id` and `::` in a quoted value are fine.
+A chapter may have `::` in its names, and `*` finds those elements.
+
 **`--show NAME`** adds a tab and a fifth column to each match, with that element's own value of the
 attribute NAME:
 

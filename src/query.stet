@@ -31,8 +31,20 @@ pub fn parse(text: Str) -> Query fails scan.ParseError {
 // Returns false unless the text is just a name, as it's written in `[@name]`.
 pub fn is_attribute_name(text: Str) -> Bool {
   var scanner = scan.new(text)
-  _ = markup.read_name(edit scanner) catch _ { return false }
+  _ = read_name(edit scanner) catch _ { return false }
   scanner.is_at_end()
+}
+
+// A chapter's names may have `::`. In a path, that would pass an XPath axis such as
+// `ancestor::section` off as a name that nothing has.
+fn read_name(edit scanner: scan.Scanner) -> Str fails scan.ParseError {
+  start = scanner.offset()
+  name = markup.read_name(edit scanner)
+  if name.find_bytes("::") is some(at) {
+    fail scanner.error_at(start + at, "axes aren't supported")
+  }
+
+  name
 }
 
 fn read_axis(edit scanner: scan.Scanner) -> Axis? {
@@ -43,7 +55,7 @@ fn read_steps(edit scanner: scan.Scanner, first: Axis, nesting: Int) -> Query
     fails scan.ParseError {
   var steps = List<Step>(), axis = first
   loop {
-    name: Name = if scanner.eat("*") { :wildcard } else { :exact(markup.read_name(edit scanner)) }
+    name: Name = if scanner.eat("*") { :wildcard } else { :exact(read_name(edit scanner)) }
     var step = Step { axis, name }
     while scanner.rest.starts_with("[") {
       step.conditions.push(read_enclosed(edit scanner, "[", "]", nesting))
@@ -73,7 +85,7 @@ fn read_condition(edit scanner: scan.Scanner, nesting: Int) -> Condition fails s
   }
 
   if scanner.eat("@") {
-    name = markup.read_name(edit scanner)
+    name = read_name(edit scanner)
     return :attribute(name, if scanner.eat("=") { read_quoted(edit scanner) } else { none })
   }
 
