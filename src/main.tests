@@ -183,6 +183,18 @@ test "an axis is refused, though a chapter's names may have ::" with scenarios {
   })
 }
 
+test "an option with a value can't be given twice, but --count can" with scenarios {
+  option = each("--chapter", "--show")
+  with_book(() => {
+    for again in ["{option} b", "{option} a", "{option}=b", "--count {option} b"] {
+      expect run_command("query book s {option} a {again}")
+        == failure(2, "{option} was given twice (see --help)")
+    }
+
+    expect output("query book s --count --chapter a --show k --count") == "2\n"
+  })
+}
+
 test "a refused path's column counts characters, even past a line break" with scenarios {
   with_book(() => {
     expect run_command("query book 's[@k=\"é\n\"'")
