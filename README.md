@@ -22,7 +22,8 @@ Build it with `stet build -o chapters`. Then:
 | `delete BOOK CHAPTER` | Deletes a chapter | nothing |
 
 Start and end are byte offsets in the loaded file, from the element's `<` to just past its last `>`.
-The outermost element has depth 0.
+The outermost element has depth 0. Giving `--chapter` or `--show` twice is a bad command line, even with
+the same value.
 
 **Chapters** come in the same order in `list` and `query`, with `2` before `10`:
 - A name's bytes, as `list` prints them, are read as pieces. A whole run of the digits `0` to `9` is

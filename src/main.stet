@@ -293,7 +293,7 @@ fn main() -> u8 {
     after cli.read<Command> returned _ { run returned _ }
   }
 
-  command = cli.read<Command>("chapters") catch e { return cli.report(e) }
+  command = cli.read<Command>("chapters", reject_repeats: true) catch e { return cli.report(e) }
   run(command) catch e {
     return match e {
       Refused(refused) =>
