@@ -1,10 +1,5 @@
 # Notes
 
-## Open questions about the spec
-- Should `--show` list a match in a chapter that was loaded before attributes were kept? Its ticket
-  gives an empty column "where the book holds no such value", but that would pass an `id` that was
-  never kept off as one that's absent, against rule 11. So for now such a query is refused.
-
 ## Rules that must always hold
 1. A query gives me every element that meets its path and all its conditions, and no other.
 2. Each match comes once, in document order, even when elements of one name nest.
