@@ -74,6 +74,7 @@ pub fn Values.of_each(self, elements: Entries) -> List<Text?> {
   claim result.size == elements.items.size
   claim every at, element in elements.items { @is_own(result[at], element) }
 
+  // The starts rise all through the list, which is why one pass finds every element's value.
   prove every later in 0..@items.size {
     every earlier in 0..later { @items[earlier].start < @items[later].start }
   }
