@@ -53,6 +53,8 @@
 - Generations are numbered across the whole book, and a finished load's number is never used again.
 - A load makes the book's folder. Other commands refuse a folder that nothing has been loaded into.
   Every command refuses a file in place of the folder, and takes `book/.` as `book`.
+- If BOOK is a link that's switched just as a load or a delete opens it, the command may exit with 3,
+  saying that access is denied. Neither book has changed.
 - Deleting or querying a chapter that isn't there is refused. A query with no matches succeeds.
 - A query sees all the chapters as they stood at one moment. Loads and deletes wait for each other.
 - A query that meets damage prints no matches. Loading or deleting that chapter mends the book.

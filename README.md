@@ -49,9 +49,9 @@ rule can't notice:
   may also report an old size and time.
 - A save that began before the reading, and is paused or still inside one long write throughout it.
   What has been written so far is then only refused if it's bad markup.
-- Anything about standard input, even `- < file`, or a pipe. They're taken as they come.
 
-A save that renames a new file into place is safe, as the load gets the whole of the file that it opened.
+Standard input, even `- < file`, and pipes are taken as they come. A save that renames a new file into
+place is safe, as the load gets the whole of the file that it opened.
 
 **Markup** is like XML, in UTF-8: one outermost element, with `<a>…</a>` and `<a/>` nested in it. Text,
 comments, CDATA and `<?…?>` are passed over. Some things that XML forbids are accepted, such as a
@@ -206,10 +206,11 @@ Nor does it show that a catalog is the latest, if an older copy has been put bac
   and conditions. Both are compared with a model that walks a tree.
 - That conditions and `*` stay quick with a million nested elements, or a million different values,
   and `--show` with a million matches.
-- Which names `--show` accepts.
+- Which names `--show` accepts, that axes and repeated options are refused, and that `book/.` is `book`.
 - That books saved by earlier versions can still be read.
 - That valid commands succeed, the other exit codes, and what `load` and `list` print.
 - That different generations and the catalog have different file names, and that old files do go.
+  Also that a query looks for each file under the name that a load gave it.
 - That a change is whole in one book, and the other keeps every byte, when a second book is moved or
   linked to BOOK before any one of the change's file operations.
 - That a file whose size or time changes during its reading is refused, with a save before each of the

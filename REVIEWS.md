@@ -132,3 +132,8 @@ don't name the path. Nothing is lost. `./.` fails too, while `.`, `dotted/` and 
 - A book replaced during a query, or while a load waits for the lock, and 200 first loads at once.
 - Text meant to be slow, such as 50 MB of `-` in a comment, 30 MB of `&` or of leading zeros in a value,
   five million repeats of an attribute, and 2,000 interleaved names under `*`. No command took 2 s.
+
+## Since then
+
+Bugs 1, 2 and 3 have been fixed, and axes and repeated options are now refused. The owner has decided
+that `--show` stays refused where an old chapter has a match.
