@@ -276,6 +276,23 @@ test "offsets count every byte of the file, from its byte-order mark on" with sc
   })
 }
 
+test "a chapter goes through a load, a refused draft, a reload and a delete" with scenarios {
+  text =
+    "\u{feff}<?xml version=\"1.0\"?>\n<s>é<!-- <n/> --><s><n/><![CDATA[<n/>]]></s><n>x</n ></s>\n"
+  with_tool(() => {
+    write_file("one.xml", text)
+    expect output("load drafts 1 one.xml") == "1\t1\t4\n"
+    expect run_command("load drafts 1 -", input: "<s><t><n/></t>")
+      == failure(1, "-:1:1: <s> is never closed")
+    expect output("query drafts s//n") == "1\t46\t50\t2\n1\t70\t79\t1\n"
+    expect output("load drafts 1 -", input: "<s><t/></s>") == "1\t2\t2\n"
+    expect output("query drafts n --count --count") == "0\n"
+    expect output("delete drafts 1") == ""
+    expect run_command("query drafts s --chapter 1") == failure(1, "there is no chapter 1")
+    expect output("load drafts 1 -", input: "<s/>") == "1\t3\t1\n"
+  })
+}
+
 test "a chapter may have every kind of markup" with scenarios {
   text = """
     <?xml version="1.0"?>

@@ -72,6 +72,14 @@ expect_output "${latin_1}2\t3\t1\n${latin_1}10\t2\t1\n$escape\t1\t1\n"
 expect_exit 0 "$PROGRAM" query names a
 expect_output "${latin_1}2\t0\t4\t0\n${latin_1}10\t0\t4\t0\n$escape\t0\t4\t0\n"
 
+# A catalog that's been made a link can be read, even by way of the folder above, but not changed.
+expect_exit 0 "$PROGRAM" load linked one one.xml
+mv linked/catalog linked/moved
+ln -s ../linked/moved linked/catalog
+expect_exit 3 "$PROGRAM" delete linked one
+expect_exit 0 "$PROGRAM" list linked
+expect_output 'one\t1\t5\n'
+
 # A query doesn't wait for the writers' lock.
 expect_exit 0 flock shelf/book timeout 20 "$PROGRAM" query shelf/book note
 
