@@ -8,12 +8,13 @@ import ./markup
 import ./tree { Index }
 import ./query
 import ./store { Answer }
+import ./writer
 
 // An index file is only removed once a catalog that doesn't name it has been saved.
-claim before store.remove_index(from, number) {
-  last store.commit(_, book) returned _
+claim before writer.remove_index(from, number) {
+  last writer.commit(_, book) returned _
     and not book.uses_number(number)
-    and every store.commit(to, _) returned _ { identical(to, from) }
+    and every writer.commit(to, _) returned _ { identical(to, from) }
 }
 
 // A command changes at most one book, wherever BOOK comes to lead. It opens just one folder to
@@ -37,14 +38,14 @@ claim never uses files except [
   io.Folder.lock,
   io.make_folders,
   io.Folder.sync,
-  store.write_index,
-  store.commit,
-  store.remove_index,
-  store.remove_unfinished_save,
+  writer.write_index,
+  writer.commit,
+  writer.remove_index,
+  writer.remove_unfinished_save,
 ]
 
-claim never uses store.write_index except [store.load]
-claim never uses store.commit except [store.load, store.delete]
+claim never uses writer.write_index except [writer.load]
+claim never uses writer.commit except [writer.load, writer.delete]
 
 // Keeps an index of a book's chapters in the folder BOOK, and finds elements by their paths.
 type Command =
@@ -72,16 +73,16 @@ fn load(book: Path, chapter: ChapterName, file: cli.FileOrDash) {
   // It reports a load only once the file's index has been committed as this chapter.
   claim never uses Stdout except [io.write_stdout]
   claim before io.write_stdout(_) {
-    any store.load(folder, name, index) returned _ {
+    any writer.load(folder, name, index) returned _ {
       folder == book and name == chapter and read_markup(file) returned index
     }
   }
 
   // It stores nothing but that index, and doesn't succeed without storing it.
-  claim before store.load(_, _, index) { read_markup(file) returned index }
-  claim if succeeds { store.load(book, chapter) returned _ }
+  claim before writer.load(_, _, index) { read_markup(file) returned index }
+  claim if succeeds { writer.load(book, chapter) returned _ }
 
-  generation = store.load(book, chapter, read_markup(file))
+  generation = writer.load(book, chapter, read_markup(file))
   io.write_stdout(summary(chapter, generation))
 }
 
@@ -248,33 +249,33 @@ fn summary(name: ChapterName, generation: Generation) -> List<u8> {
 
 fn run(command: Command) {
   claim if fails Refused(_) or fails store.Problem(_) or fails store.OldChapters(_) {
-    store.write_index never called and store.commit never called
+    writer.write_index never called and writer.commit never called
   }
 
   // Each command does its own job and no other, with the arguments that it was given.
   claim if succeeds {
     match command {
       :load(book, chapter, file) => load(book.path(), chapter, file) returned _
-      :delete(book, chapter) => store.delete(book.path(), chapter) returned _
+      :delete(book, chapter) => writer.delete(book.path(), chapter) returned _
       :list(book) => list(book.path()) returned _
       :query(book, path, options) => find(book.path(), path, options) returned _
     }
   }
 
-  claim before store.load(folder, name, _) {
+  claim before writer.load(folder, name, _) {
     command is :load(book, chapter, _)
       and folder == book.path()
       and name == chapter
-      and store.load never called
+      and writer.load never called
   }
 
-  claim before store.delete(folder, name) {
+  claim before writer.delete(folder, name) {
     command is :delete(book, chapter) and folder == book.path() and name == chapter
   }
 
   match command {
     :load(book, chapter, file) => load(book.path(), chapter, file)
-    :delete(book, chapter) => store.delete(book.path(), chapter)
+    :delete(book, chapter) => writer.delete(book.path(), chapter)
     :list(book) => list(book.path())
     :query(book, path, options) => find(book.path(), path, options)
   }
@@ -283,7 +284,7 @@ fn run(command: Command) {
 fn main() -> u8 {
   // A request that's refused, or a bad command line, changes nothing.
   claim if result != 0 and result != storage_code {
-    store.write_index never called and store.commit never called
+    writer.write_index never called and writer.commit never called
   }
 
   // It runs the command that was typed, once, and only exits with 0 if that succeeded.

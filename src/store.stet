@@ -34,110 +34,6 @@ pub data OldChapters { names: List<ChapterName> }
 pub data Answer { matches: Entries, values: List<Text?>? }
   where values is not some(list) or list.size == matches.items.size
 
-// All that a writer has of its book. It stays the same folder, even if another is moved or linked
-// to its path. Each function that writes borrows it, so the lock can't have been let go.
-type LockedFolder { folder: io.Folder, _lock: io.Lock }
-
-// Makes `index` the chapter's new generation, which is durable when this returns.
-pub fn load(folder: Path, name: ChapterName, index: Index) -> Generation {
-  proved require tree.is_tree(index.elements)  // The joins' answers only mean something in a tree.
-
-  // It builds on this book's catalog as it is once it has the lock, and writes only to this book.
-  claim io.Folder.lock.calls.size <= 1
-  claim before read_locked_catalog(from) { was_locked_at(folder, from) }
-  claim before write_index(to, _, _) { was_locked_at(folder, to) }
-  claim before commit(to, _) { was_locked_at(folder, to) }
-
-  // The index is saved before the catalog names it, and never over a chapter's current one.
-  claim write_index.calls.size <= 1
-  claim before write_index(_, number, _) {
-    last read_locked_catalog returned found
-      and (found is not some(was) or not was.uses_number(number))
-  }
-
-  // No index is saved before there's a catalog, so a kill can't make the catalog look lost.
-  claim before write_index(_, _, _) {
-    last read_locked_catalog returned some(_) or commit returned _
-  }
-
-  // The file that the catalog names holds this index, attributes and all, where the catalog says to
-  // look.
-  claim before commit(_, now) {
-    if not starts_book(now) {
-      now.chapters.get(name) is some(added)
-        and last write_index(_, number, contents) returned _
-        and number == added.number
-        and index_file.stores(contents, added.directories(), index)
-        and added.attribute_directory is not none
-    }
-  }
-
-  // Every other chapter stays as it was, and the number is one that no commit has had.
-  claim before commit(_, now) {
-    if not starts_book(now) {
-      last read_locked_catalog returned found
-        and now.differs_only_in(name, found else Catalog())
-        and now.chapters.get(name)?.number == now.last_number
-        and now.last_number > (found else Catalog()).last_number
-    }
-  }
-
-  // A load only finishes once a catalog with its generation has been saved.
-  claim if succeeds {
-    last commit(_, now) returned _ and now.chapters.get(name) == result
-  }
-
-  claim if fails Problem(_) { write_index never called and commit never called }
-
-  file = index_file.encode(index)
-  element_count = index.elements.map((_, list) => list.items.size).sum()
-
-  io.make_folders(folder) catch io.Error { reason: :not_folder, .. } { fail not_folder(folder) }
-  locked = lock_to_write(folder)
-  var book = read_locked_catalog(locked) else start_book(locked)
-  generation = book.put(name, element_count, file.directories)
-  write_index(locked, generation.number, file.contents)
-  commit(locked, book)
-  clean_up(locked, book)
-  generation
-}
-
-// A book has a catalog before its first index, so an index without one is always a sign of damage.
-fn start_book(locked: LockedFolder) -> Catalog {
-  book = Catalog()
-  commit(locked, book)
-  book
-}
-
-// This is a load's first save, of an empty catalog where there was none.
-spec fn starts_book(book: Catalog) -> Bool {
-  book == Catalog() and last read_locked_catalog returned none and commit never called
-}
-
-pub fn delete(folder: Path, name: ChapterName) {
-  // It builds on this book's catalog as it is once it has the lock, and writes only to this book.
-  claim io.Folder.lock.calls.size <= 1
-  claim before read_locked_catalog(from) { was_locked_at(folder, from) }
-  claim before commit(to, _) { was_locked_at(folder, to) }
-
-  // Every other chapter stays as it was, and the deleted one's number isn't freed.
-  claim before commit(_, now) {
-    last read_locked_catalog returned some(was)
-      and now.differs_only_in(name, was)
-      and now.last_number == was.last_number
-  }
-
-  claim if succeeds {
-    last commit(_, now) returned _ and not now.chapters.has(name)
-  }
-
-  locked = lock_to_write(folder)
-  var book = existing(read_locked_catalog(locked), folder)
-  if not book.remove(name) { fail Problem.no_chapter(name) }
-  commit(locked, book)
-  clean_up(locked, book)
-}
-
 pub fn list(folder: Path) -> List<(ChapterName, Generation)> {
   claim never uses files except [files.read]
   claim before read_catalog(from) { from == folder }
@@ -432,43 +328,9 @@ fn lock_to_read(folder: Path) -> io.Lock {
   io.Folder.open_to_read(folder).lock(shared: true)
 }
 
-fn lock_to_write(path: Path) -> LockedFolder {
-  claim before io.Folder.sync(folder, _) {
-    any io.Folder.lock(held, _, shared) returned _ { identical(held, folder) and not shared }
-  }
-
-  claim if succeeds {
-    (any io.Folder.open_to_edit(at) returned opened {
-      at == path and identical(opened, result.folder)
-    })
-      and any io.Folder.sync(synced, below) returned _ {
-        identical(synced, result.folder) and below == ""
-      }
-  }
-
-  folder = io.Folder.open_to_edit(path) catch e {
-    match e.reason {
-      :missing => fail no_book(path)
-      :not_folder => fail not_folder(path)
-      else => fail e
-    }
-  }
-
-  lock = folder.lock()
-
-  // The last writer may have been killed after it replaced the catalog, but before it synced the
-  // folder. Nothing may be built on that catalog while a power cut could still undo it.
-  folder.sync()
-  LockedFolder { folder, _lock: lock }
-}
-
-spec fn was_locked_at(path: Path, locked: LockedFolder) -> Bool {
-  any lock_to_write(at) returned it { at == path and identical(it, locked) }
-}
-
 fn read_existing_catalog(folder: Path) -> Catalog { existing(read_catalog(folder), folder) }
 
-fn existing(take found: Catalog?, folder: Path) -> Catalog {
+pub fn existing(take found: Catalog?, folder: Path) -> Catalog {
   book = found else fail no_book(folder)
   if book.last_number == 0 { fail no_book(folder) }  // The first load hasn't been committed.
   book
@@ -506,32 +368,6 @@ fn read_catalog(folder: Path) -> Catalog? {
   catalog.decode(contents) else fail damaged(path)
 }
 
-// Like `read_catalog`, for a writer. With the lock, no first load can have just begun.
-fn read_locked_catalog(locked: LockedFolder) -> Catalog? {
-  claim before io.Folder.read(from, name, _) {
-    identical(from, locked.folder) and name == catalog_name
-  }
-
-  claim before io.Folder.list_names(from, below) { identical(from, locked.folder) and below == "" }
-  claim if succeeds and result is some(book) {
-    any io.Folder.read(_, _, _) returned contents { catalog.decode(contents) == book }
-  }
-
-  // A catalog that can't be read, or is damaged or lost, is never taken for a new book.
-  claim if succeeds and result is none {
-    (any io.Folder.read(_, _, _) failed error { error.reason is :missing })
-      and any io.Folder.list_names(_, _) returned names { not has_index(names) }
-  }
-
-  damage = Problem.damaged(locked.folder.name_of(catalog_name))
-  contents = locked.folder.read(catalog_name) catch io.Error { reason: :missing, .. } {
-    if has_index(locked.folder.list_names()) { fail damage }
-    return none
-  }
-
-  catalog.decode(contents) else fail damage
-}
-
 fn read_index(folder: Path, generation: Generation, lists: [ListName]) -> Index {
   proved require generation.attribute_directory is not none
     or every it in lists { it is :element(_) }
@@ -543,115 +379,32 @@ fn read_index(folder: Path, generation: Generation, lists: [ListName]) -> Index 
   }
 }
 
-fn write_index(locked: LockedFolder, number: Int, contents: [u8]) {
-  claim if succeeds { io.Folder.save(data: contents, durable: true) returned _ }
-  claim before io.Folder.save(to, name, _, _, _) {
-    identical(to, locked.folder) and name == index_name(number)
-  }
+pub const catalog_name = "catalog"
 
-  claim io.Folder.save.calls.size <= 1
-  claim never uses files except [io.Folder.save]
-
-  locked.folder.save(index_name(number), contents)
-}
-
-fn commit(locked: LockedFolder, book: Catalog) {
-  claim if succeeds { io.Folder.save(durable: true) returned _ }
-  claim before io.Folder.save(to, name, contents, _, is_durable) {
-    is_durable
-      and identical(to, locked.folder)
-      and name == catalog_name
-      and catalog.decode(contents) == book
-  }
-
-  claim never uses files except [io.Folder.save]
-
-  locked.folder.save(catalog_name, book.encode())
-}
-
-// Removes old generations, and whatever killed writers have left. The change has been committed by
-// now, so a failure here is only a warning, and the next writer tries again.
-fn clean_up(locked: LockedFolder, book: Catalog) {
-  // Whatever fails, it tries to remove everything else.
-  claim io.Folder.list_names called
-  claim after io.Folder.list_names(_, _) returned names {
-    every name in names { is_dealt_with(name, book) }
-  }
-
-  remove_leftovers(locked, book) catch e { warn_of_leftovers(e) }
-  locked.folder.sync() catch e { warn_of_leftovers(e) }  // One sync covers all the removals.
-}
-
-fn remove_leftovers(locked: LockedFolder, book: Catalog) {
-  in_use = book.numbers_in_use()
-  names = locked.folder.list_names()
-  for at, name in names {
-    invariant every done in names[..at] { is_dealt_with(done, book) }
-
-    if index_number(name) is some(number) and not in_use.has(number) {
-      remove_index(locked, number) catch e { warn_of_leftovers(e) }
-    }
-
-    if is_unfinished_save(name) {
-      remove_unfinished_save(locked, name) catch e { warn_of_leftovers(e) }
-    }
-  }
-}
-
-// The file is one to keep, or its removal has been tried.
-spec fn is_dealt_with(name: Text, book: Catalog) -> Bool {
-  (index_number(name) is not some(number)
-      or book.uses_number(number)
-      or remove_index(_, number) called)
-    and (not is_unfinished_save(name) or remove_unfinished_save(_, name) called)
-}
-
-fn warn_of_leftovers(error: io.Error) { Log.line("chapters: couldn't clean up: {error}") }
-
-fn remove_index(locked: LockedFolder, number: Int) {
-  claim before io.Folder.remove(from, name, _) {
-    identical(from, locked.folder) and name == index_name(number)
-  }
-
-  claim never uses files except [io.Folder.remove]
-
-  locked.folder.remove(index_name(number), durable: false)
-}
-
-fn remove_unfinished_save(locked: LockedFolder, name: Text) {
-  proved require is_unfinished_save(name)
-  claim before io.Folder.remove(_, removed, _) { removed == name }
-  claim never uses files except [io.Folder.remove]
-
-  locked.folder.remove(name, durable: false)
-}
-
-const catalog_name = "catalog"
-
-fn index_name(number: Int) -> Text { "{number}.index" }
+pub fn index_name(number: Int) -> Text { "{number}.index" }
 
 fn catalog_path(folder: Path) -> Path { "{folder}/catalog" }
 
 fn index_path(folder: Path, number: Int) -> Path { "{folder}/{index_name(number)}" }
 
 // Returns none unless this is an index file's name, whether or not the catalog has it.
-fn index_number(name: Str) -> Int? {
+pub fn index_number(name: Str) -> Int? {
   number = try (try name.strip_suffix(".index")).to_int()
   if number >= 1 and name == index_name(number) { number } else { none }
 }
 
-fn has_index(names: [Text]) -> Bool { names.any(name => index_number(name) is not none) }
+pub fn has_index(names: [Text]) -> Bool { names.any(name => index_number(name) is not none) }
 
 // A save of NAME writes to a hidden `.NAME.….saving~` first. Only those of the book's own files
 // count, since the lock doesn't show that another program has finished with its own.
-fn is_unfinished_save(name: Str) -> Bool {
+pub fn is_unfinished_save(name: Str) -> Bool {
   hidden = name.strip_prefix(".")?.strip_suffix(".saving~") else return false
   (saved, _) = hidden.cut_last('.')
   file_trees.is_unfinished(name) and (saved == catalog_name or index_number(saved) is not none)
 }
 
-fn not_folder(path: Path) -> Problem { :not_folder(path.display()) }
+pub fn not_folder(path: Path) -> Problem { :not_folder(path.display()) }
 
-fn no_book(folder: Path) -> Problem { :no_book(folder.display()) }
+pub fn no_book(folder: Path) -> Problem { :no_book(folder.display()) }
 
 fn damaged(file: Path) -> Problem { :damaged(file.display()) }
