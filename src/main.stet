@@ -7,7 +7,8 @@ import ./entries { Entry }
 import ./markup
 import ./tree { Index }
 import ./query
-import ./store { Answer }
+import ./reader { Answer }
+import ./store
 import ./writer
 
 // An index file is only removed once a catalog that doesn't name it has been saved.
@@ -108,12 +109,12 @@ fn read_contents(source: Path?) -> List<u8> {
 }
 
 fn find(book: Path, path: Str, options: QueryOptions) {
-  claim before store.find(folder, steps, only, _) {
+  claim before reader.find(folder, steps, only, _) {
     folder == book and only == options.chapter and read_path(path) returns asked and steps == asked
   }
 
   // It asks for values just when they'll be printed, and for those of the name that was typed.
-  claim before store.find(_, _, _, asked) {
+  claim before reader.find(_, _, _, asked) {
     if options.show is some(typed) and not options.count {
       asked is some(name) and name.bytes == raw_name_bytes(typed.text())
     } else {
@@ -123,7 +124,7 @@ fn find(book: Path, path: Str, options: QueryOptions) {
 
   // It prints the store's whole answer and nothing else, and nothing at all if there's no answer.
   claim if succeeds {
-    last store.find returned found
+    last reader.find returned found
       and io.printed()
         == if options.count {
           "{found.sum(chapter => chapter.1.matches.items.size)}\n".bytes
@@ -133,12 +134,12 @@ fn find(book: Path, path: Str, options: QueryOptions) {
   }
 
   claim never uses Stdout except [io.with_stdout, io.write_stdout]
-  claim before io.with_stdout(_) { store.find returned _ }
-  claim before io.write_stdout(_) { store.find returned _ }
+  claim before io.with_stdout(_) { reader.find returned _ }
+  claim before io.write_stdout(_) { reader.find returned _ }
 
   steps = read_path(path)
   shown: Text? = if options.show is some(name) { read_shown(name.text()) } else { none }
-  found = store.find(book, steps, options.chapter, if options.count { none } else { shown })
+  found = reader.find(book, steps, options.chapter, if options.count { none } else { shown })
   if options.count {
     io.write_stdout("{found.sum(((_, answer)) => answer.matches.items.size)}\n")
     return
@@ -239,7 +240,7 @@ spec fn spaced(value: Str) -> [u8] {
 }
 
 fn list(book: Path) {
-  chapters = store.list(book)
+  chapters = reader.list(book)
   io.with_stdout(add => for (name, generation) in chapters { add(summary(name, generation)) })
 }
 
@@ -248,7 +249,7 @@ fn summary(name: ChapterName, generation: Generation) -> List<u8> {
 }
 
 fn run(command: Command) {
-  claim if fails Refused(_) or fails store.Problem(_) or fails store.OldChapters(_) {
+  claim if fails Refused(_) or fails store.Problem(_) or fails reader.OldChapters(_) {
     writer.write_index never called and writer.commit never called
   }
 
@@ -300,7 +301,7 @@ fn main() -> u8 {
       Refused(refused) =>
         io.report(refused_code, "chapters: {system.unquoted_line(refused.message)}")
       store.Problem(problem) => io.report(exit_code(problem), "chapters: {problem}")
-      store.OldChapters(chapters) => report_old(chapters.names)
+      reader.OldChapters(chapters) => report_old(chapters.names)
       io.Error(error) => io.report(storage_code, "chapters: {error}")
     }
   }
