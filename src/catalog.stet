@@ -133,14 +133,14 @@ pub spec fn Catalog.differs_only_in(self, name: ChapterName, before: Catalog) ->
 
 // The file has the signature, a checksum of the rest, and then the catalog.
 pub fn Catalog.encode(self) -> List<u8> {
-  claim decode(result) == self
+  claim Catalog.decode(result) == self
 
   body = bytes.encode(self)
   concat([signature, crc.crc32c(0, body).le_bytes(), body])
 }
 
 // Returns none if the file is damaged, or isn't a catalog.
-pub fn decode(contents: [u8]) -> Catalog? {
+pub fn Catalog.decode(contents: [u8]) -> Catalog? {
   claim if result is not none {
     body_start = signature.size + 4
     body_start <= contents.size

@@ -34,18 +34,18 @@ test "a name that isn't UTF-8 goes by its own bytes, and not by their escapes" {
 }
 
 test "a catalog reads back as it was written" (names: List<ChapterName>) {
-  expect decode(catalog_of(names).encode()) == catalog_of(names)
+  expect Catalog.decode(catalog_of(names).encode()) == catalog_of(names)
 }
 
 test "any flipped bit, any cut and any addition is noticed" {
   contents = catalog_of(["one", "two"]).encode()
-  expect decode(contents + [0]) is none
+  expect Catalog.decode(contents + [0]) is none
   for at in 0..contents.size {
-    expect decode(contents[..at]) is none
+    expect Catalog.decode(contents[..at]) is none
     for bit in 0..8 {
       var flipped = copy contents
       flipped[at] ^= u8(1 << bit)
-      expect decode(flipped) is none
+      expect Catalog.decode(flipped) is none
     }
   }
 }

@@ -13,8 +13,8 @@ import ./writer
 
 // An index file is only removed once a catalog that doesn't name it has been saved.
 claim before writer.remove_index(from, number) {
-  last writer.commit(_, book) returned _
-    and not book.uses_number(number)
+  last writer.commit(_, saved) returned _
+    and not saved.uses_number(number)
     and every writer.commit(to, _) returned _ { identical(to, from) }
 }
 
@@ -74,8 +74,8 @@ fn load(book: Path, chapter: ChapterName, file: cli.FileOrDash) {
   // It reports a load only once the file's index has been committed as this chapter.
   claim never uses Stdout except [io.write_stdout]
   claim before io.write_stdout(_) {
-    any writer.load(folder, name, index) returned _ {
-      folder == book and name == chapter and read_markup(file) returned index
+    any writer.load(to, name, index) returned _ {
+      to == book and name == chapter and read_markup(file) returned index
     }
   }
 
@@ -102,15 +102,14 @@ fn read_markup(file: cli.FileOrDash) -> Index {
 
 // Reads standard input if there's no path. `io.read` won't do, as it accepts a file that has grown.
 fn read_contents(source: Path?) -> List<u8> {
-  path = source else return io.stdin().read_all()
-  file = io.open(path)
+  file = io.open(source else return io.stdin().read_all())
   if file.stat().kind is not :file { return file.reader().read_all() }
   file.fail_if_changed(() => file.reader().read_all())
 }
 
 fn find(book: Path, path: Str, options: QueryOptions) {
-  claim before reader.find(folder, steps, only, _) {
-    folder == book and only == options.chapter and read_path(path) returns asked and steps == asked
+  claim before reader.find(from, steps, only, _) {
+    from == book and only == options.chapter and read_path(path) returns asked and steps == asked
   }
 
   // It asks for values just when they'll be printed, and for those of the name that was typed.
@@ -263,15 +262,15 @@ fn run(command: Command) {
     }
   }
 
-  claim before writer.load(folder, name, _) {
+  claim before writer.load(to, name, _) {
     command is :load(book, chapter, _)
-      and folder == book.path()
+      and to == book.path()
       and name == chapter
       and writer.load never called
   }
 
-  claim before writer.delete(folder, name) {
-    command is :delete(book, chapter) and folder == book.path() and name == chapter
+  claim before writer.delete(from, name) {
+    command is :delete(book, chapter) and from == book.path() and name == chapter
   }
 
   match command {

@@ -1,7 +1,7 @@
 // Lists a book's chapters and answers queries. Readers seldom need the lock (see `find`), and go by
 // the book's path, so their second try is in whichever book is there by then.
 import io
-import ./catalog { Catalog, ChapterName, Generation }
+import ./catalog { Catalog, ChapterName, Generation, precedes }
 import ./entries { Entries, Entry }
 import ./index_file
 import ./query { Query }
@@ -16,45 +16,45 @@ pub data OldChapters { names: List<ChapterName> }
 pub data Answer { matches: Entries, values: List<Text?>? }
   where values is not some(list) or list.size == matches.items.size
 
-pub fn list(folder: Path) -> List<(ChapterName, Generation)> {
+pub fn list(book: Path) -> List<(ChapterName, Generation)> {
   claim never uses files except [files.read]
-  claim before read_catalog(from) { from == folder }
+  claim before read_catalog(from) { from == book }
   claim if succeeds {
-    last read_catalog returned some(book) and book.is_listed_by(result)
+    last read_catalog returned some(catalog) and catalog.is_listed_by(result)
   }
 
-  read_existing_catalog(folder).in_order()
+  read_existing_catalog(book).in_order()
 }
 
 // Answers a query in one chapter, or else in all of them, as they stand at one moment. It returns
 // the whole answer at once, so that neither damage nor a retry leaves part of one printed.
 pub fn find(
-  folder: Path,
-  path: Query,
+  book: Path,
+  steps: Query,
   only: ChapterName?,
   shown: Text?,
 ) -> List<(ChapterName, Answer)> {
   claim never uses files except [files.read, io.Folder.lock]
-  claim before read_catalog(from) { from == folder }
+  claim before read_catalog(from) { from == book }
 
   // The whole answer comes from one catalog.
   claim if succeeds {
-    last read_catalog returned some(book)
-      and has_chapters(result, book, only)
-      and has_matches(result, path, shown, folder, book)
+    last read_catalog returned some(catalog)
+      and has_chapters(result, catalog, only)
+      and has_matches(result, steps, shown, book, catalog)
   }
 
   // A path with an attribute gets no answer if it covers an old chapter, and the refusal names just
   // the old chapters that it covers.
-  claim if succeeds and query.mentions_attribute(path) {
-    last read_catalog returned some(book) and are_the_old([], book, only)
+  claim if succeeds and query.mentions_attribute(steps) {
+    last read_catalog returned some(catalog) and are_the_old([], catalog, only)
   }
 
   // Any other path is only refused for that if it shows an attribute, and names just the old
   // chapters that have matches.
   claim if fails OldChapters(refused) {
-    last read_catalog returned some(book)
-      and are_to_load_again(refused.names, path, only, shown, folder, book)
+    last read_catalog returned some(catalog)
+      and are_to_load_again(refused.names, steps, only, shown, book, catalog)
   }
 
   // A value that was never kept isn't shown as one that's absent.
@@ -64,13 +64,13 @@ pub fn find(
   // is from a catalog that was read with the lock.
   claim if fails Problem.damaged(_) and read_catalog never failed {
     find_in_book.calls.size == 2
-      or after find_in_book(_, book, _, _, _) failed _ { read_catalog returned some(book) }
+      or after find_in_book(_, catalog, _, _, _) failed _ { read_catalog returned some(catalog) }
   }
 
-  claim before find_in_book(_, book, _, _, _) {
+  claim before find_in_book(_, catalog, _, _, _) {
     find_in_book never called
-      or (lock_to_read(folder) returned _
-        and after lock_to_read(_) returned _ { read_catalog returned some(book) })
+      or (lock_to_read(book) returned _
+        and after lock_to_read(_) returned _ { read_catalog returned some(catalog) })
   }
 
   // It only holds writers off once one has got through, so queries can't keep them out for good.
@@ -82,37 +82,37 @@ pub fn find(
 
   // The first try takes no lock, so a writer may remove a file that this catalog names. That looks
   // like damage, but a writer replaces the catalog first.
-  first = read_existing_catalog(folder)
-  find_in_book(folder, first, path, only, shown) catch Problem.damaged(file) {
-    if read_existing_catalog(folder) == first { fail Problem.damaged(file) }
-    _lock = lock_to_read(folder)
-    find_in_book(folder, read_existing_catalog(folder), path, only, shown)
+  first = read_existing_catalog(book)
+  find_in_book(book, first, steps, only, shown) catch Problem.damaged(file) {
+    if read_existing_catalog(book) == first { fail Problem.damaged(file) }
+    _lock = lock_to_read(book)
+    find_in_book(book, read_existing_catalog(book), steps, only, shown)
   }
 }
 
 fn find_in_book(
-  folder: Path,
-  book: Catalog,
-  path: Query,
+  book: Path,
+  catalog: Catalog,
+  steps: Query,
   only: ChapterName?,
   shown: Text?,
 ) -> List<(ChapterName, Answer)> {
   claim if succeeds {
-    has_chapters(result, book, only) and has_matches(result, path, shown, folder, book)
+    has_chapters(result, catalog, only) and has_matches(result, steps, shown, book, catalog)
   }
 
-  claim if query.mentions_attribute(path) and not are_the_old([], book, only) {
+  claim if query.mentions_attribute(steps) and not are_the_old([], catalog, only) {
     fails OldChapters(_)
   }
 
   claim if fails OldChapters(refused) {
-    are_to_load_again(refused.names, path, only, shown, folder, book)
+    are_to_load_again(refused.names, steps, only, shown, book, catalog)
   }
 
   claim if succeeds and shown is not none { can_show(result) }
 
-  chosen = chosen_chapters(book, only)
-  if query.needs_attributes(path) {
+  chosen = chosen_chapters(catalog, only)
+  if query.needs_attributes(steps) {
     names =
       chosen.filter(chapter => chapter.1.attribute_directory is none).map(chapter => chapter.0)
     if not names.is_empty() { fail OldChapters { names } }
@@ -121,15 +121,15 @@ fn find_in_book(
   var found = List<(ChapterName, Answer)>()
   for at, (name, generation) in chosen {
     invariant found.size == at and every i in 0..at { found[i].0 == chosen[i].0 }
-    invariant has_matches(found, path, shown, folder, book)
+    invariant has_matches(found, steps, shown, book, catalog)
 
-    found.push((name, find_in(folder, generation, path, shown)))
+    found.push((name, find_in(book, generation, steps, shown)))
   }
 
   // An empty column would pass a value that wasn't kept off as one that's absent.
   if shown is not none {
     names = found.filter(chapter => chapter.1.lacks_values()).map(chapter => chapter.0)
-    prove are_old_with_matches(names, found, book)
+    prove are_old_with_matches(names, found, catalog)
     if not names.is_empty() { fail OldChapters { names } }
   }
 
@@ -138,14 +138,14 @@ fn find_in_book(
 
 fn Answer.lacks_values(self) -> Bool { @values is none and not @matches.items.is_empty() }
 
-fn find_in(folder: Path, generation: Generation, path: Query, shown: Text?) -> Answer {
-  proved require generation.attribute_directory is not none or not query.mentions_attribute(path)
-  claim if succeeds { is_answer(result, path, shown, folder, generation) }
+fn find_in(book: Path, generation: Generation, steps: Query, shown: Text?) -> Answer {
+  proved require generation.attribute_directory is not none or not query.mentions_attribute(steps)
+  claim if succeeds { is_answer(result, steps, shown, book, generation) }
 
   // A file that's there, and is as `load` saved it, is never called damaged.
   claim every contents: List<u8> {
     every whole: Index {
-      if io.open never failed and is_as_saved(folder, generation, contents, whole) {
+      if io.open never failed and is_as_saved(book, generation, contents, whole) {
         succeeds or fails io.Error
       }
     }
@@ -153,64 +153,64 @@ fn find_in(folder: Path, generation: Generation, path: Query, shown: Text?) -> A
 
   // The values are read along with the elements, from the one file.
   kept = if generation.attribute_directory is none { none } else { shown }
-  var lists = query.lists_in(path)
+  var lists = query.lists_in(steps)
   if kept is some(name) { lists.add(:attribute(name)) }
-  part = read_index(folder, generation, lists.keys())
+  part = read_index(book, generation, lists.keys())
   prove every whole: Index {
     if every needed: ListName {
-      if query.mentions(path, needed) { tree.agree_on(needed, part, whole) }
+      if query.mentions(steps, needed) { tree.agree_on(needed, part, whole) }
     } {
       every it: Entry {
-        query.is_match(it, path, part) == query.is_match(it, path, whole)
+        query.is_match(it, steps, part) == query.is_match(it, steps, whole)
       }
     }
   } by {
-    query.other_names_are_ignored(path, part, whole)
+    query.other_names_are_ignored(steps, part, whole)
   }
 
-  matches = query.answer(path, part)
+  matches = query.answer(steps, part)
   values = kept.map(name => query.values_of(name, matches, part))
   Answer { matches, values }
 }
 
-fn chosen_chapters(book: Catalog, only: ChapterName?) -> List<(ChapterName, Generation)> {
-  claim fails == (only is some(asked) and not book.chapters.has(asked))
+fn chosen_chapters(catalog: Catalog, only: ChapterName?) -> List<(ChapterName, Generation)> {
+  claim fails == (only is some(asked) and not catalog.chapters.has(asked))
 
-  name = only else return book.in_order()
-  [(name, book.chapters.get(name) else fail Problem.no_chapter(name))]
+  name = only else return catalog.in_order()
+  [(name, catalog.chapters.get(name) else fail Problem.no_chapter(name))]
 }
 
 // There's an answer for the chapter that was asked for, or else for each one, once and in order.
-spec fn has_chapters(found: [(ChapterName, Answer)], book: Catalog, only: ChapterName?) -> Bool {
+spec fn has_chapters(found: [(ChapterName, Answer)], catalog: Catalog, only: ChapterName?) -> Bool {
   if only is some(name) { return found.size == 1 and found[0].0 == name }
-  has_all = every name, _ in book.chapters { found.any(chapter => chapter.0 == name) }
-  has_all and every i in 1..found.size { catalog.precedes(found[i - 1].0, found[i].0) }
+  has_all = every name, _ in catalog.chapters { found.any(chapter => chapter.0 == name) }
+  has_all and every i in 1..found.size { precedes(found[i - 1].0, found[i].0) }
 }
 
 // Of the chapters that a query covers, these are the ones whose loads kept no attributes.
-spec fn are_the_old(names: [ChapterName], book: Catalog, only: ChapterName?) -> Bool {
+spec fn are_the_old(names: [ChapterName], catalog: Catalog, only: ChapterName?) -> Bool {
   every name: ChapterName {
-    names.has(name) == (is_old(name, book) and (only is none or only == name))
+    names.has(name) == (is_old(name, catalog) and (only is none or only == name))
   }
 }
 
 // The chapters that a query may be refused for.
 spec fn are_to_load_again(
   names: [ChapterName],
-  path: Query,
+  steps: Query,
   only: ChapterName?,
   shown: Text?,
-  folder: Path,
-  book: Catalog,
+  book: Path,
+  catalog: Catalog,
 ) -> Bool {
   not names.is_empty()
-    and if query.mentions_attribute(path) {
-      are_the_old(names, book, only)
+    and if query.mentions_attribute(steps) {
+      are_the_old(names, catalog, only)
     } else {
       shown is not none and any found: List<(ChapterName, Answer)> {
-        has_chapters(found, book, only)
-          and has_matches(found, path, shown, folder, book)
-          and are_old_with_matches(names, found, book)
+        has_chapters(found, catalog, only)
+          and has_matches(found, steps, shown, book, catalog)
+          and are_old_with_matches(names, found, catalog)
       }
     }
 }
@@ -218,17 +218,17 @@ spec fn are_to_load_again(
 spec fn are_old_with_matches(
   names: [ChapterName],
   found: [(ChapterName, Answer)],
-  book: Catalog,
+  catalog: Catalog,
 ) -> Bool {
   every name: ChapterName {
     names.has(name)
-      == (is_old(name, book)
+      == (is_old(name, catalog)
         and any chapter in found { chapter.0 == name and chapter.1.matches.items.size > 0 })
   }
 }
 
-spec fn is_old(name: ChapterName, book: Catalog) -> Bool {
-  book.chapters.get(name) is some(generation) and generation.attribute_directory is none
+spec fn is_old(name: ChapterName, catalog: Catalog) -> Bool {
+  catalog.chapters.get(name) is some(generation) and generation.attribute_directory is none
 }
 
 // Every chapter that has a match has its values.
@@ -241,38 +241,38 @@ spec fn can_show(found: [(ChapterName, Answer)]) -> Bool {
 // Each chapter's answer is from the generation that the catalog gives it.
 spec fn has_matches(
   found: [(ChapterName, Answer)],
-  path: Query,
+  steps: Query,
   shown: Text?,
-  folder: Path,
-  book: Catalog,
+  book: Path,
+  catalog: Catalog,
 ) -> Bool {
   every chapter in found {
-    book.chapters.get(chapter.0) is some(generation)
-      and is_answer(chapter.1, path, shown, folder, generation)
+    catalog.chapters.get(chapter.0) is some(generation)
+      and is_answer(chapter.1, steps, shown, book, generation)
   }
 }
 
 // What's shown has no bearing on the matches, and their values are from the same generation.
 spec fn is_answer(
   found: Answer,
-  path: Query,
+  steps: Query,
   shown: Text?,
-  folder: Path,
+  book: Path,
   generation: Generation,
 ) -> Bool {
-  are_matches(found.matches, path, folder, generation)
+  are_matches(found.matches, steps, book, generation)
     and if shown is some(name) and generation.attribute_directory is not none {
-      found.values is some(values) and are_values(values, name, found.matches, folder, generation)
+      found.values is some(values) and are_values(values, name, found.matches, book, generation)
     } else {
       found.values is none
     }
 }
 
 // If the generation's file is as `load` saved it, these are the matches in the whole of its index.
-spec fn are_matches(found: Entries, path: Query, folder: Path, generation: Generation) -> Bool {
+spec fn are_matches(found: Entries, steps: Query, book: Path, generation: Generation) -> Bool {
   every contents: List<u8> {
     every whole: Index {
-      if is_as_saved(folder, generation, contents, whole) { query.is_answer(found, path, whole) }
+      if is_as_saved(book, generation, contents, whole) { query.is_answer(found, steps, whole) }
     }
   }
 }
@@ -282,12 +282,12 @@ spec fn are_values(
   values: [Text?],
   name: Text,
   matches: Entries,
-  folder: Path,
+  book: Path,
   generation: Generation,
 ) -> Bool {
   every contents: List<u8> {
     every whole: Index {
-      if is_as_saved(folder, generation, contents, whole) {
+      if is_as_saved(book, generation, contents, whole) {
         query.are_values_of(values, name, matches, whole)
       }
     }
@@ -295,64 +295,64 @@ spec fn are_values(
 }
 
 // Every read of the generation's file has agreed with `contents`, which holds the index `whole`.
-spec fn is_as_saved(folder: Path, generation: Generation, contents: [u8], whole: Index) -> Bool {
-  io.holds(store.index_path(folder, generation.number).display(), contents)
+spec fn is_as_saved(book: Path, generation: Generation, contents: [u8], whole: Index) -> Bool {
+  io.holds(store.index_path(book, generation.number).display(), contents)
     and index_file.stores(contents, generation.directories(), whole)
 }
 
-fn lock_to_read(folder: Path) -> io.Lock {
+fn lock_to_read(book: Path) -> io.Lock {
   claim if succeeds {
-    any io.Folder.open_to_read(path) returned opened {
-      path == folder and any io.Folder.lock(locked, _, _) returned _ { identical(locked, opened) }
+    any io.Folder.open_to_read(at) returned opened {
+      at == book and any io.Folder.lock(locked, _, _) returned _ { identical(locked, opened) }
     }
   }
 
-  io.Folder.open_to_read(folder).lock(shared: true)
+  io.Folder.open_to_read(book).lock(shared: true)
 }
 
-fn read_existing_catalog(folder: Path) -> Catalog { store.existing(read_catalog(folder), folder) }
+fn read_existing_catalog(book: Path) -> Catalog { store.existing(read_catalog(book), book) }
 
 // Returns none if no book has been started here.
-fn read_catalog(folder: Path) -> Catalog? {
-  claim if succeeds and result is some(book) {
+fn read_catalog(book: Path) -> Catalog? {
+  claim if succeeds and result is some(catalog) {
     any io.read(from, _) returned contents {
-      from == store.catalog_path(folder) and catalog.decode(contents) == book
+      from == store.catalog_path(book) and Catalog.decode(contents) == catalog
     }
   }
 
   // A catalog that can't be read, or is damaged, is never taken for a new book.
   claim if succeeds and result is none {
     any io.read(from, _) failed error {
-      from == store.catalog_path(folder) and error.reason is :missing
+      from == store.catalog_path(book) and error.reason is :missing
     }
   }
 
   // Nor is a lost one, while the folder has any index.
   claim if succeeds and result is none {
-    io.exists(folder) returned false
-      or any io.list_names(from) returned names { from == folder and not store.has_index(names) }
+    io.exists(book) returned false
+      or any io.list_names(from) returned names { from == book and not store.has_index(names) }
   }
 
-  path = store.catalog_path(folder)
-  contents = io.read(path) catch e {
-    if e.reason is :not_folder { fail store.not_folder(folder) }
+  file = store.catalog_path(book)
+  contents = io.read(file) catch e {
+    if e.reason is :not_folder { fail store.not_folder(book) }
     if e.reason is not :missing { fail e }
-    if not io.exists(folder) or not store.has_index(io.list_names(folder)) { return none }
+    if not io.exists(book) or not store.has_index(io.list_names(book)) { return none }
 
     // An index shows that a catalog has been saved. It's lost, unless a first load has just begun.
-    io.read(path) catch io.Error { reason: :missing, .. } { fail store.damaged(path) }
+    io.read(file) catch io.Error { reason: :missing, .. } { fail store.damaged(file) }
   }
 
-  catalog.decode(contents) else fail store.damaged(path)
+  Catalog.decode(contents) else fail store.damaged(file)
 }
 
-fn read_index(folder: Path, generation: Generation, lists: [ListName]) -> Index {
+fn read_index(book: Path, generation: Generation, lists: [ListName]) -> Index {
   proved require generation.attribute_directory is not none
     or every it in lists { it is :element(_) }
 
-  path = store.index_path(folder, generation.number)
-  file = io.open(path) catch io.Error { reason: :missing, .. } { fail store.damaged(path) }
-  index_file.read(file, generation.directories(), lists) catch index_file.Damaged(_) {
-    fail store.damaged(path)
+  file = store.index_path(book, generation.number)
+  opened = io.open(file) catch io.Error { reason: :missing, .. } { fail store.damaged(file) }
+  index_file.read(opened, generation.directories(), lists) catch index_file.Damaged(_) {
+    fail store.damaged(file)
   }
 }

@@ -4,6 +4,8 @@
 // one step that changes what anyone sees is the atomic replacement of the catalog.
 //
 // writer.stet changes a book, and reader.stet answers from one. This module has what they share.
+// In all three, `book` is the book's path, `folder` is that folder once it's open, and `steps` is
+// the path that a query asks for.
 import file_trees
 import ./catalog { Catalog }
 
@@ -12,27 +14,27 @@ pub type Problem = not_folder(Text) | no_book(Text) | no_chapter(Text) | damaged
 Problem is Shown {
   fn text(self) -> LogLine {
     match self {
-      :not_folder(path) => "{path} isn't a folder"
-      :no_book(folder) => "nothing has been loaded into {folder}"
+      :not_folder(book) => "{book} isn't a folder"
+      :no_book(book) => "nothing has been loaded into {book}"
       :no_chapter(name) => "there is no chapter {name}"
       :damaged(file) => "{file} is damaged or missing"
     }
   }
 }
 
-pub fn existing(take found: Catalog?, folder: Path) -> Catalog {
-  book = found else fail no_book(folder)
-  if book.last_number == 0 { fail no_book(folder) }  // The first load hasn't been committed.
-  book
+pub fn existing(take found: Catalog?, book: Path) -> Catalog {
+  catalog = found else fail no_book(book)
+  if catalog.last_number == 0 { fail no_book(book) }  // The first load hasn't been committed.
+  catalog
 }
 
 pub const catalog_name = "catalog"
 
 pub fn index_name(number: Int) -> Text { "{number}.index" }
 
-pub fn catalog_path(folder: Path) -> Path { "{folder}/catalog" }
+pub fn catalog_path(book: Path) -> Path { "{book}/catalog" }
 
-pub fn index_path(folder: Path, number: Int) -> Path { "{folder}/{index_name(number)}" }
+pub fn index_path(book: Path, number: Int) -> Path { "{book}/{index_name(number)}" }
 
 // Returns none unless this is an index file's name, whether or not the catalog has it.
 pub fn index_number(name: Str) -> Int? {
@@ -50,8 +52,8 @@ pub fn is_unfinished_save(name: Str) -> Bool {
   file_trees.is_unfinished(name) and (saved == catalog_name or index_number(saved) is not none)
 }
 
-pub fn not_folder(path: Path) -> Problem { :not_folder(path.display()) }
+pub fn not_folder(book: Path) -> Problem { :not_folder(book.display()) }
 
-pub fn no_book(folder: Path) -> Problem { :no_book(folder.display()) }
+pub fn no_book(book: Path) -> Problem { :no_book(book.display()) }
 
 pub fn damaged(file: Path) -> Problem { :damaged(file.display()) }

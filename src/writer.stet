@@ -1,5 +1,4 @@
-// Loads and deletes, which are the only changes to a book. Writers take turns by locking its
-// folder.
+// Loads and deletes, the only changes to a book. Writers take turns by locking its folder.
 import io
 import ./catalog { Catalog, ChapterName, Generation }
 import ./index_file
@@ -11,14 +10,14 @@ import ./tree { Index }
 type LockedFolder { folder: io.Folder, _lock: io.Lock }
 
 // Makes `index` the chapter's new generation, which is durable when this returns.
-pub fn load(folder: Path, name: ChapterName, index: Index) -> Generation {
+pub fn load(book: Path, name: ChapterName, index: Index) -> Generation {
   proved require tree.is_tree(index.elements)  // The joins' answers only mean something in a tree.
 
   // It builds on this book's catalog as it is once it has the lock, and writes only to this book.
   claim io.Folder.lock.calls.size <= 1
-  claim before read_locked_catalog(from) { was_locked_at(folder, from) }
-  claim before write_index(to, _, _) { was_locked_at(folder, to) }
-  claim before commit(to, _) { was_locked_at(folder, to) }
+  claim before read_locked_catalog(from) { was_locked_at(book, from) }
+  claim before write_index(to, _, _) { was_locked_at(book, to) }
+  claim before commit(to, _) { was_locked_at(book, to) }
 
   // The index is saved before the catalog names it, and never over a chapter's current one.
   claim write_index.calls.size <= 1
@@ -64,36 +63,34 @@ pub fn load(folder: Path, name: ChapterName, index: Index) -> Generation {
   file = index_file.encode(index)
   element_count = index.elements.map((_, list) => list.items.size).sum()
 
-  io.make_folders(folder) catch io.Error { reason: :not_folder, .. } {
-    fail store.not_folder(folder)
-  }
+  io.make_folders(book) catch io.Error { reason: :not_folder, .. } { fail store.not_folder(book) }
 
-  locked = lock_to_write(folder)
-  var book = read_locked_catalog(locked) else start_book(locked)
-  generation = book.put(name, element_count, file.directories)
+  locked = lock_to_write(book)
+  var catalog = read_locked_catalog(locked) else start_book(locked)
+  generation = catalog.put(name, element_count, file.directories)
   write_index(locked, generation.number, file.contents)
-  commit(locked, book)
-  clean_up(locked, book)
+  commit(locked, catalog)
+  clean_up(locked, catalog)
   generation
 }
 
 // A book has a catalog before its first index, so an index without one is always a sign of damage.
 fn start_book(locked: LockedFolder) -> Catalog {
-  book = Catalog()
-  commit(locked, book)
-  book
+  catalog = Catalog()
+  commit(locked, catalog)
+  catalog
 }
 
 // This is a load's first save, of an empty catalog where there was none.
-spec fn starts_book(book: Catalog) -> Bool {
-  book == Catalog() and last read_locked_catalog returned none and commit never called
+spec fn starts_book(catalog: Catalog) -> Bool {
+  catalog == Catalog() and last read_locked_catalog returned none and commit never called
 }
 
-pub fn delete(folder: Path, name: ChapterName) {
+pub fn delete(book: Path, name: ChapterName) {
   // It builds on this book's catalog as it is once it has the lock, and writes only to this book.
   claim io.Folder.lock.calls.size <= 1
-  claim before read_locked_catalog(from) { was_locked_at(folder, from) }
-  claim before commit(to, _) { was_locked_at(folder, to) }
+  claim before read_locked_catalog(from) { was_locked_at(book, from) }
+  claim before commit(to, _) { was_locked_at(book, to) }
 
   // Every other chapter stays as it was, and the deleted one's number isn't freed.
   claim before commit(_, now) {
@@ -106,31 +103,31 @@ pub fn delete(folder: Path, name: ChapterName) {
     last commit(_, now) returned _ and not now.chapters.has(name)
   }
 
-  locked = lock_to_write(folder)
-  var book = store.existing(read_locked_catalog(locked), folder)
-  if not book.remove(name) { fail Problem.no_chapter(name) }
-  commit(locked, book)
-  clean_up(locked, book)
+  locked = lock_to_write(book)
+  var catalog = store.existing(read_locked_catalog(locked), book)
+  if not catalog.remove(name) { fail Problem.no_chapter(name) }
+  commit(locked, catalog)
+  clean_up(locked, catalog)
 }
 
-fn lock_to_write(path: Path) -> LockedFolder {
+fn lock_to_write(book: Path) -> LockedFolder {
   claim before io.Folder.sync(folder, _) {
     any io.Folder.lock(held, _, shared) returned _ { identical(held, folder) and not shared }
   }
 
   claim if succeeds {
     (any io.Folder.open_to_edit(at) returned opened {
-      at == path and identical(opened, result.folder)
+      at == book and identical(opened, result.folder)
     })
       and any io.Folder.sync(synced, below) returned _ {
         identical(synced, result.folder) and below == ""
       }
   }
 
-  folder = io.Folder.open_to_edit(path) catch e {
+  folder = io.Folder.open_to_edit(book) catch e {
     match e.reason {
-      :missing => fail store.no_book(path)
-      :not_folder => fail store.not_folder(path)
+      :missing => fail store.no_book(book)
+      :not_folder => fail store.not_folder(book)
       else => fail e
     }
   }
@@ -143,8 +140,8 @@ fn lock_to_write(path: Path) -> LockedFolder {
   LockedFolder { folder, _lock: lock }
 }
 
-spec fn was_locked_at(path: Path, locked: LockedFolder) -> Bool {
-  any lock_to_write(at) returned it { at == path and identical(it, locked) }
+spec fn was_locked_at(book: Path, locked: LockedFolder) -> Bool {
+  any lock_to_write(at) returned it { at == book and identical(it, locked) }
 }
 
 // Like `read_catalog`, for a writer. With the lock, no first load can have just begun.
@@ -154,8 +151,8 @@ fn read_locked_catalog(locked: LockedFolder) -> Catalog? {
   }
 
   claim before io.Folder.list_names(from, below) { identical(from, locked.folder) and below == "" }
-  claim if succeeds and result is some(book) {
-    any io.Folder.read(_, _, _) returned contents { catalog.decode(contents) == book }
+  claim if succeeds and result is some(catalog) {
+    any io.Folder.read(_, _, _) returned contents { Catalog.decode(contents) == catalog }
   }
 
   // A catalog that can't be read, or is damaged or lost, is never taken for a new book.
@@ -170,7 +167,7 @@ fn read_locked_catalog(locked: LockedFolder) -> Catalog? {
     return none
   }
 
-  catalog.decode(contents) else fail damage
+  Catalog.decode(contents) else fail damage
 }
 
 fn write_index(locked: LockedFolder, number: Int, contents: [u8]) {
@@ -185,38 +182,38 @@ fn write_index(locked: LockedFolder, number: Int, contents: [u8]) {
   locked.folder.save(store.index_name(number), contents)
 }
 
-fn commit(locked: LockedFolder, book: Catalog) {
+fn commit(locked: LockedFolder, catalog: Catalog) {
   claim if succeeds { io.Folder.save(durable: true) returned _ }
   claim before io.Folder.save(to, name, contents, _, is_durable) {
     is_durable
       and identical(to, locked.folder)
       and name == store.catalog_name
-      and catalog.decode(contents) == book
+      and Catalog.decode(contents) == catalog
   }
 
   claim never uses files except [io.Folder.save]
 
-  locked.folder.save(store.catalog_name, book.encode())
+  locked.folder.save(store.catalog_name, catalog.encode())
 }
 
 // Removes old generations, and whatever killed writers have left. The change has been committed by
 // now, so a failure here is only a warning, and the next writer tries again.
-fn clean_up(locked: LockedFolder, book: Catalog) {
+fn clean_up(locked: LockedFolder, catalog: Catalog) {
   // Whatever fails, it tries to remove everything else.
   claim io.Folder.list_names called
   claim after io.Folder.list_names(_, _) returned names {
-    every name in names { is_dealt_with(name, book) }
+    every name in names { is_dealt_with(name, catalog) }
   }
 
-  remove_leftovers(locked, book) catch e { warn_of_leftovers(e) }
+  remove_leftovers(locked, catalog) catch e { warn_of_leftovers(e) }
   locked.folder.sync() catch e { warn_of_leftovers(e) }  // One sync covers all the removals.
 }
 
-fn remove_leftovers(locked: LockedFolder, book: Catalog) {
-  in_use = book.numbers_in_use()
+fn remove_leftovers(locked: LockedFolder, catalog: Catalog) {
+  in_use = catalog.numbers_in_use()
   names = locked.folder.list_names()
   for at, name in names {
-    invariant every done in names[..at] { is_dealt_with(done, book) }
+    invariant every done in names[..at] { is_dealt_with(done, catalog) }
 
     if store.index_number(name) is some(number) and not in_use.has(number) {
       remove_index(locked, number) catch e { warn_of_leftovers(e) }
@@ -229,9 +226,9 @@ fn remove_leftovers(locked: LockedFolder, book: Catalog) {
 }
 
 // The file is one to keep, or its removal has been tried.
-spec fn is_dealt_with(name: Text, book: Catalog) -> Bool {
+spec fn is_dealt_with(name: Text, catalog: Catalog) -> Bool {
   (store.index_number(name) is not some(number)
-      or book.uses_number(number)
+      or catalog.uses_number(number)
       or remove_index(_, number) called)
     and (not store.is_unfinished_save(name) or remove_unfinished_save(_, name) called)
 }
