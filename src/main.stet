@@ -107,13 +107,13 @@ fn read_contents(source: Path?) -> List<u8> {
   file.fail_if_changed(() => file.reader().read_all())
 }
 
-fn find(book: Path, path: Str, options: QueryOptions) {
-  claim before reader.find(from, steps, only, _) {
+fn print_query(book: Path, path: Str, options: QueryOptions) {
+  claim before reader.find_with_retry(from, steps, only, _) {
     from == book and only == options.chapter and read_path(path) returns asked and steps == asked
   }
 
   // It asks for values just when they'll be printed, and for those of the name that was typed.
-  claim before reader.find(_, _, _, asked) {
+  claim before reader.find_with_retry(_, _, _, asked) {
     if options.show is some(typed) and not options.count {
       asked is some(name) and name.bytes == raw_name_bytes(typed.text())
     } else {
@@ -123,7 +123,7 @@ fn find(book: Path, path: Str, options: QueryOptions) {
 
   // It prints the store's whole answer and nothing else, and nothing at all if there's no answer.
   claim if succeeds {
-    last reader.find returned found
+    last reader.find_with_retry returned found
       and io.printed()
         == if options.count {
           "{found.sum(chapter => chapter.1.matches.items.size)}\n".bytes
@@ -133,12 +133,13 @@ fn find(book: Path, path: Str, options: QueryOptions) {
   }
 
   claim never uses Stdout except [io.with_stdout, io.write_stdout]
-  claim before io.with_stdout(_) { reader.find returned _ }
-  claim before io.write_stdout(_) { reader.find returned _ }
+  claim before io.with_stdout(_) { reader.find_with_retry returned _ }
+  claim before io.write_stdout(_) { reader.find_with_retry returned _ }
 
   steps = read_path(path)
   shown: Text? = if options.show is some(name) { read_shown(name.text()) } else { none }
-  found = reader.find(book, steps, options.chapter, if options.count { none } else { shown })
+  found =
+    reader.find_with_retry(book, steps, options.chapter, if options.count { none } else { shown })
   if options.count {
     io.write_stdout("{found.sum(((_, answer)) => answer.matches.items.size)}\n")
     return
@@ -258,7 +259,7 @@ fn run(command: Command) {
       :load(book, chapter, file) => load(book.path(), chapter, file) returned _
       :delete(book, chapter) => writer.delete(book.path(), chapter) returned _
       :list(book) => list(book.path()) returned _
-      :query(book, path, options) => find(book.path(), path, options) returned _
+      :query(book, path, options) => print_query(book.path(), path, options) returned _
     }
   }
 
@@ -277,7 +278,7 @@ fn run(command: Command) {
     :load(book, chapter, file) => load(book.path(), chapter, file)
     :delete(book, chapter) => writer.delete(book.path(), chapter)
     :list(book) => list(book.path())
-    :query(book, path, options) => find(book.path(), path, options)
+    :query(book, path, options) => print_query(book.path(), path, options)
   }
 }
 

@@ -1,5 +1,6 @@
-// Lists a book's chapters and answers queries. Readers seldom need the lock (see `find`), and go by
-// the book's path, so their second try is in whichever book is there by then.
+// Lists a book's chapters and answers queries. Readers seldom need the lock (see
+// `find_with_retry`), and go by the book's path, so their second try is in whichever book is there
+// by then.
 import io
 import ./catalog { Catalog, ChapterName, Generation, precedes }
 import ./entries { Entries, Entry }
@@ -28,7 +29,7 @@ pub fn list(book: Path) -> List<(ChapterName, Generation)> {
 
 // Answers a query in one chapter, or else in all of them, as they stand at one moment. It returns
 // the whole answer at once, so that neither damage nor a retry leaves part of one printed.
-pub fn find(
+pub fn find_with_retry(
   book: Path,
   steps: Query,
   only: ChapterName?,
@@ -47,7 +48,7 @@ pub fn find(
   // A path with an attribute gets no answer if it covers an old chapter, and the refusal names just
   // the old chapters that it covers.
   claim if succeeds and query.mentions_attribute(steps) {
-    last read_catalog returned some(catalog) and are_the_old([], catalog, only)
+    last read_catalog returned some(catalog) and not covers_old_chapter(catalog, only)
   }
 
   // Any other path is only refused for that if it shows an attribute, and names just the old
@@ -63,12 +64,12 @@ pub fn find(
   // An index is only called damaged if the catalog is the same afterward, or on a second try, which
   // is from a catalog that was read with the lock.
   claim if fails Problem.damaged(_) and read_catalog never failed {
-    find_in_book.calls.size == 2
-      or after find_in_book(_, catalog, _, _, _) failed _ { read_catalog returned some(catalog) }
+    find_in_catalog.calls.size == 2
+      or after find_in_catalog(_, catalog, _, _, _) failed _ { read_catalog returned some(catalog) }
   }
 
-  claim before find_in_book(_, catalog, _, _, _) {
-    find_in_book never called
+  claim before find_in_catalog(_, catalog, _, _, _) {
+    find_in_catalog never called
       or (lock_to_read(book) returned _
         and after lock_to_read(_) returned _ { read_catalog returned some(catalog) })
   }
@@ -83,14 +84,15 @@ pub fn find(
   // The first try takes no lock, so a writer may remove a file that this catalog names. That looks
   // like damage, but a writer replaces the catalog first.
   first = read_existing_catalog(book)
-  find_in_book(book, first, steps, only, shown) catch Problem.damaged(file) {
+  find_in_catalog(book, first, steps, only, shown) catch Problem.damaged(file) {
     if read_existing_catalog(book) == first { fail Problem.damaged(file) }
     _lock = lock_to_read(book)
-    find_in_book(book, read_existing_catalog(book), steps, only, shown)
+    find_in_catalog(book, read_existing_catalog(book), steps, only, shown)
   }
 }
 
-fn find_in_book(
+// One try at a query, in the generations that this catalog names.
+fn find_in_catalog(
   book: Path,
   catalog: Catalog,
   steps: Query,
@@ -101,7 +103,7 @@ fn find_in_book(
     has_chapters(result, catalog, only) and has_matches(result, steps, shown, book, catalog)
   }
 
-  claim if query.mentions_attribute(steps) and not are_the_old([], catalog, only) {
+  claim if query.mentions_attribute(steps) and covers_old_chapter(catalog, only) {
     fails OldChapters(_)
   }
 
@@ -123,7 +125,7 @@ fn find_in_book(
     invariant found.size == at and every i in 0..at { found[i].0 == chosen[i].0 }
     invariant has_matches(found, steps, shown, book, catalog)
 
-    found.push((name, find_in(book, generation, steps, shown)))
+    found.push((name, find_in_generation(book, generation, steps, shown)))
   }
 
   // An empty column would pass a value that wasn't kept off as one that's absent.
@@ -138,7 +140,8 @@ fn find_in_book(
 
 fn Answer.lacks_values(self) -> Bool { @values is none and not @matches.items.is_empty() }
 
-fn find_in(book: Path, generation: Generation, steps: Query, shown: Text?) -> Answer {
+// Answers a query in one chapter, from its index file.
+fn find_in_generation(book: Path, generation: Generation, steps: Query, shown: Text?) -> Answer {
   proved require generation.attribute_directory is not none or not query.mentions_attribute(steps)
   claim if succeeds { is_answer(result, steps, shown, book, generation) }
 
@@ -187,10 +190,16 @@ spec fn has_chapters(found: [(ChapterName, Answer)], catalog: Catalog, only: Cha
   has_all and every i in 1..found.size { precedes(found[i - 1].0, found[i].0) }
 }
 
+spec fn covers_old_chapter(catalog: Catalog, only: ChapterName?) -> Bool {
+  any name: ChapterName { is_old(name, catalog) and is_covered(name, only) }
+}
+
+spec fn is_covered(name: ChapterName, only: ChapterName?) -> Bool { only is none or only == name }
+
 // Of the chapters that a query covers, these are the ones whose loads kept no attributes.
-spec fn are_the_old(names: [ChapterName], catalog: Catalog, only: ChapterName?) -> Bool {
+spec fn are_old_and_covered(names: [ChapterName], catalog: Catalog, only: ChapterName?) -> Bool {
   every name: ChapterName {
-    names.has(name) == (is_old(name, catalog) and (only is none or only == name))
+    names.has(name) == (is_old(name, catalog) and is_covered(name, only))
   }
 }
 
@@ -205,7 +214,7 @@ spec fn are_to_load_again(
 ) -> Bool {
   not names.is_empty()
     and if query.mentions_attribute(steps) {
-      are_the_old(names, catalog, only)
+      are_old_and_covered(names, catalog, only)
     } else {
       shown is not none and any found: List<(ChapterName, Answer)> {
         has_chapters(found, catalog, only)
