@@ -6,7 +6,7 @@ import ./catalog { Catalog, ChapterName, Generation, precedes }
 import ./entries { Entries, Entry }
 import ./index_file
 import ./query { Query }
-import ./store { Problem }
+import ./store { BookFile, Problem }
 import ./tree { Index, ListName }
 
 // A query needs these chapters' attributes, and they were loaded before any were kept.
@@ -305,7 +305,7 @@ spec fn are_values(
 
 // Every read of the generation's file has agreed with `contents`, which holds the index `whole`.
 spec fn is_as_saved(book: Path, generation: Generation, contents: [u8], whole: Index) -> Bool {
-  io.holds(store.index_path(book, generation.number).display(), contents)
+  io.holds(BookFile.index(generation.number).path_in(book).display(), contents)
     and index_file.stores(contents, generation.directories(), whole)
 }
 
@@ -325,14 +325,14 @@ fn read_existing_catalog(book: Path) -> Catalog { store.existing(read_catalog(bo
 fn read_catalog(book: Path) -> Catalog? {
   claim if succeeds and result is some(catalog) {
     any io.read(from, _) returned contents {
-      from == store.catalog_path(book) and Catalog.decode(contents) == catalog
+      from == BookFile.catalog.path_in(book) and Catalog.decode(contents) == catalog
     }
   }
 
   // A catalog that can't be read, or is damaged, is never taken for a new book.
   claim if succeeds and result is none {
     any io.read(from, _) failed error {
-      from == store.catalog_path(book) and error.reason is :missing
+      from == BookFile.catalog.path_in(book) and error.reason is :missing
     }
   }
 
@@ -342,7 +342,7 @@ fn read_catalog(book: Path) -> Catalog? {
       or any io.list_names(from) returned names { from == book and not store.has_index(names) }
   }
 
-  file = store.catalog_path(book)
+  file = BookFile.catalog.path_in(book)
   contents = io.read(file) catch e {
     if e.reason is :not_folder { fail store.not_folder(book) }
     if e.reason is not :missing { fail e }
@@ -359,7 +359,7 @@ fn read_index(book: Path, generation: Generation, lists: [ListName]) -> Index {
   proved require generation.attribute_directory is not none
     or every it in lists { it is :element(_) }
 
-  file = store.index_path(book, generation.number)
+  file = BookFile.index(generation.number).path_in(book)
   opened = io.open(file) catch io.Error { reason: :missing, .. } { fail store.damaged(file) }
   index_file.read(opened, generation.directories(), lists) catch index_file.Damaged(_) {
     fail store.damaged(file)

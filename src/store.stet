@@ -28,18 +28,41 @@ pub fn existing(take found: Catalog?, book: Path) -> Catalog {
   catalog
 }
 
-pub const catalog_name = "catalog"
+// One of a book's own files. A writer saves it by its name, through the open folder, and a reader
+// opens it by its path. The claims of both say which BookFile they mean.
+pub type BookFile = catalog | index(number: Int)
 
-pub fn index_name(number: Int) -> Text { "{number}.index" }
+pub fn BookFile.name(self) -> Text {
+  match self {
+    :catalog => "catalog"
+    :index(number) => "{number}.index"
+  }
+}
 
-pub fn catalog_path(book: Path) -> Path { "{book}/catalog" }
+pub fn BookFile.path_in(self, book: Path) -> Path {
+  // A reader looks for a file under the name that it was saved with. For the catalog, the proof
+  // only goes through if the book's path has no dot, and other paths are tested.
+  claim if result.is_valid() and (self is :index(_) or not book.bytes.has('.')) {
+    result.bytes.ends_with("/".bytes + @name().bytes)
+  }
 
-pub fn index_path(book: Path, number: Int) -> Path { "{book}/{index_name(number)}" }
+  // The catalog's name has to be written out here. Filled in as text, it would make readers refuse
+  // some links that they follow now, and as a Literal, check couldn't trace the path to the limits.
+  match self {
+    :catalog => "{book}/catalog"
+    :index(_) => "{book}/{@name()}"
+  }
+}
+
+// So saving or removing one of a book's files can't touch another.
+pub proof fn names_differ(one: BookFile, other: BookFile) {
+  claim one == other or one.name() != other.name()
+}
 
 // Returns none unless this is an index file's name, whether or not the catalog has it.
 pub fn index_number(name: Str) -> Int? {
   number = try (try name.strip_suffix(".index")).to_int()
-  if number >= 1 and name == index_name(number) { number } else { none }
+  if number >= 1 and name == BookFile.index(number).name() { number } else { none }
 }
 
 pub fn has_index(names: [Text]) -> Bool { names.any(name => index_number(name) is not none) }
@@ -49,7 +72,8 @@ pub fn has_index(names: [Text]) -> Bool { names.any(name => index_number(name) i
 pub fn is_unfinished_save(name: Str) -> Bool {
   hidden = name.strip_prefix(".")?.strip_suffix(".saving~") else return false
   (saved, _) = hidden.cut_last('.')
-  file_trees.is_unfinished(name) and (saved == catalog_name or index_number(saved) is not none)
+  is_own = saved == BookFile.catalog.name() or index_number(saved) is not none
+  is_own and file_trees.is_unfinished(name)
 }
 
 pub fn not_folder(book: Path) -> Problem { :not_folder(book.display()) }

@@ -1,10 +1,13 @@
-// The claims say which of these paths each save and removal is given. A proof can't see a path's
-// text, so that they name different files is tested here.
+// The claims say which BookFile is saved, removed or read, and how its path ends. They don't give
+// the start of that path, or the spelling of the names, which existing books depend on.
 test "each generation has a file of its own, and none of them is the catalog" (number: Int) {
-  expect index_path("book", number).display() == "book/{number}.index"
-  expect catalog_path("book").display() == "book/catalog" and catalog_name == "catalog"
+  index = BookFile.index(number)
+  expect index.path_in("book").display() == "book/{number}.index"
+  expect index.name() == "{number}.index"
+  expect BookFile.catalog.path_in("book").display() == "book/catalog"
+  expect BookFile.catalog.name() == "catalog"
 }
 
 test "neither the catalog nor an index is taken for an unfinished save" (number: Int) {
-  expect not is_unfinished_save(index_name(number)) and not is_unfinished_save(catalog_name)
+  for file in [BookFile.index(number), :catalog] { expect not is_unfinished_save(file.name()) }
 }

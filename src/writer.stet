@@ -2,7 +2,7 @@
 import io
 import ./catalog { Catalog, ChapterName, Generation }
 import ./index_file
-import ./store { Problem }
+import ./store { BookFile, Problem }
 import ./tree { Index }
 
 // All that a writer has of its book. It stays the same folder, even if another is moved or linked
@@ -147,7 +147,7 @@ spec fn was_locked_at(book: Path, locked: LockedFolder) -> Bool {
 // Like `read_catalog`, for a writer. With the lock, no first load can have just begun.
 fn read_locked_catalog(locked: LockedFolder) -> Catalog? {
   claim before io.Folder.read(from, name, _) {
-    identical(from, locked.folder) and name == store.catalog_name
+    identical(from, locked.folder) and name == BookFile.catalog.name()
   }
 
   claim before io.Folder.list_names(from, below) { identical(from, locked.folder) and below == "" }
@@ -161,8 +161,8 @@ fn read_locked_catalog(locked: LockedFolder) -> Catalog? {
       and any io.Folder.list_names(_, _) returned names { not store.has_index(names) }
   }
 
-  damage = Problem.damaged(locked.folder.name_of(store.catalog_name))
-  contents = locked.folder.read(store.catalog_name) catch io.Error { reason: :missing, .. } {
+  damage = Problem.damaged(locked.folder.name_of(BookFile.catalog.name()))
+  contents = locked.folder.read(BookFile.catalog.name()) catch io.Error { reason: :missing, .. } {
     if store.has_index(locked.folder.list_names()) { fail damage }
     return none
   }
@@ -173,13 +173,13 @@ fn read_locked_catalog(locked: LockedFolder) -> Catalog? {
 fn write_index(locked: LockedFolder, number: Int, contents: [u8]) {
   claim if succeeds { io.Folder.save(data: contents, durable: true) returned _ }
   claim before io.Folder.save(to, name, _, _, _) {
-    identical(to, locked.folder) and name == store.index_name(number)
+    identical(to, locked.folder) and name == BookFile.index(number).name()
   }
 
   claim io.Folder.save.calls.size <= 1
   claim never uses files except [io.Folder.save]
 
-  locked.folder.save(store.index_name(number), contents)
+  locked.folder.save(BookFile.index(number).name(), contents)
 }
 
 fn commit(locked: LockedFolder, catalog: Catalog) {
@@ -187,13 +187,13 @@ fn commit(locked: LockedFolder, catalog: Catalog) {
   claim before io.Folder.save(to, name, contents, _, is_durable) {
     is_durable
       and identical(to, locked.folder)
-      and name == store.catalog_name
+      and name == BookFile.catalog.name()
       and Catalog.decode(contents) == catalog
   }
 
   claim never uses files except [io.Folder.save]
 
-  locked.folder.save(store.catalog_name, catalog.encode())
+  locked.folder.save(BookFile.catalog.name(), catalog.encode())
 }
 
 // Removes old generations, and whatever killed writers have left. The change has been committed by
@@ -237,12 +237,12 @@ fn warn_of_leftovers(error: io.Error) { Log.line("chapters: couldn't clean up: {
 
 fn remove_index(locked: LockedFolder, number: Int) {
   claim before io.Folder.remove(from, name, _) {
-    identical(from, locked.folder) and name == store.index_name(number)
+    identical(from, locked.folder) and name == BookFile.index(number).name()
   }
 
   claim never uses files except [io.Folder.remove]
 
-  locked.folder.remove(store.index_name(number), durable: false)
+  locked.folder.remove(BookFile.index(number).name(), durable: false)
 }
 
 fn remove_unfinished_save(locked: LockedFolder, name: Text) {
