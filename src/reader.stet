@@ -6,7 +6,7 @@ import ./catalog { Catalog, ChapterName, Generation, precedes }
 import ./entries { Entries, Entry }
 import ./index_file
 import ./query { Query }
-import ./store { BookFile, Problem }
+import ./store { BookFile, CatalogFile, Problem }
 import ./tree { Index, ListName }
 
 // A query needs these chapters' attributes, and they were loaded before any were kept.
@@ -343,16 +343,18 @@ fn read_catalog(book: Path) -> Catalog? {
   }
 
   file = BookFile.catalog.path_in(book)
-  contents = io.read(file) catch e {
+  var found = CatalogFile.present(io.read(file)) catch e {
     if e.reason is :not_folder { fail store.not_folder(book) }
     if e.reason is not :missing { fail e }
-    if not io.exists(book) or not store.has_index(io.list_names(book)) { return none }
-
-    // An index shows that a catalog has been saved. It's lost, unless a first load has just begun.
-    io.read(file) catch io.Error { reason: :missing, .. } { fail store.damaged(file) }
+    :absent(if io.exists(book) { io.list_names(book) } else { [] })
   }
 
-  Catalog.decode(contents) else fail store.damaged(file)
+  // A first load may have saved the catalog and an index between that read and the listing.
+  if found.is_lost() {
+    found = CatalogFile.present(io.read(file)) catch io.Error { reason: :missing, .. } { found }
+  }
+
+  found.to_catalog(file.display())
 }
 
 fn read_index(book: Path, generation: Generation, lists: [ListName]) -> Index {

@@ -22,11 +22,11 @@ Problem is Shown {
   }
 }
 
-pub fn existing(take found: Catalog?, book: Path) -> Catalog {
-  catalog = found else fail no_book(book)
-  if catalog.last_number == 0 { fail no_book(book) }  // The first load hasn't been committed.
-  catalog
-}
+pub fn not_folder(book: Path) -> Problem { :not_folder(book.display()) }
+
+pub fn no_book(book: Path) -> Problem { :no_book(book.display()) }
+
+pub fn damaged(file: Path) -> Problem { :damaged(file.display()) }
 
 // One of a book's own files. A writer saves it by its name, through the open folder, and a reader
 // opens it by its path. The claims of both say which BookFile they mean.
@@ -76,8 +76,23 @@ pub fn is_unfinished_save(name: Str) -> Bool {
   is_own and file_trees.is_unfinished(name)
 }
 
-pub fn not_folder(book: Path) -> Problem { :not_folder(book.display()) }
+// What a command finds when it looks for the catalog: that file's bytes, or else the names of the
+// files that are there.
+pub type CatalogFile = present(contents: List<u8>) | absent(names: List<Text>)
 
-pub fn no_book(book: Path) -> Problem { :no_book(book.display()) }
+// A book has a catalog before its first index, so an index shows that one has been saved.
+pub fn CatalogFile.is_lost(self) -> Bool { self is :absent(names) and has_index(names) }
 
-pub fn damaged(file: Path) -> Problem { :damaged(file.display()) }
+// Returns none if the book is new. `file` is what to call the catalog if it's lost or damaged.
+pub fn CatalogFile.to_catalog(self, file: Text) -> Catalog? {
+  if @is_lost() { fail Problem.damaged(file) }
+  :present(contents) = self else return none
+  Catalog.decode(contents) else fail Problem.damaged(file)
+}
+
+// Refuses a book that nothing has been loaded into, as every command but a load does.
+pub fn existing(take found: Catalog?, book: Path) -> Catalog {
+  catalog = found else fail no_book(book)
+  if catalog.last_number == 0 { fail no_book(book) }  // The first load hasn't been committed.
+  catalog
+}

@@ -2,7 +2,7 @@
 import io
 import ./catalog { Catalog, ChapterName, Generation }
 import ./index_file
-import ./store { BookFile, Problem }
+import ./store { BookFile, CatalogFile, Problem }
 import ./tree { Index }
 
 // All that a writer has of its book. It stays the same folder, even if another is moved or linked
@@ -144,7 +144,8 @@ spec fn was_locked_at(book: Path, locked: LockedFolder) -> Bool {
   any lock_to_write(at) returned it { at == book and identical(it, locked) }
 }
 
-// Like `read_catalog`, for a writer. With the lock, no first load can have just begun.
+// Returns none if the book is new. With the lock, no first load can have just begun, so unlike a
+// reader, this only has to look once.
 fn read_locked_catalog(locked: LockedFolder) -> Catalog? {
   claim before io.Folder.read(from, name, _) {
     identical(from, locked.folder) and name == BookFile.catalog.name()
@@ -161,13 +162,12 @@ fn read_locked_catalog(locked: LockedFolder) -> Catalog? {
       and any io.Folder.list_names(_, _) returned names { not store.has_index(names) }
   }
 
-  damage = Problem.damaged(locked.folder.name_of(BookFile.catalog.name()))
-  contents = locked.folder.read(BookFile.catalog.name()) catch io.Error { reason: :missing, .. } {
-    if store.has_index(locked.folder.list_names()) { fail damage }
-    return none
+  name = BookFile.catalog.name()
+  found = CatalogFile.present(locked.folder.read(name)) catch io.Error { reason: :missing, .. } {
+    :absent(locked.folder.list_names())
   }
 
-  Catalog.decode(contents) else fail damage
+  found.to_catalog(locked.folder.name_of(name))
 }
 
 fn write_index(locked: LockedFolder, number: Int, contents: [u8]) {
