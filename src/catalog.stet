@@ -12,16 +12,28 @@ pub type ChapterName = Text
     "can't be empty or have control characters"
 
 // One load of one chapter. The directories are where to start reading its index file.
+//
+// They're two fields here, and not one `Directories`, because this is the catalog's saved format.
+// Catalogs from before attributes were kept have just `directory`, and they still have to open.
 pub data Generation {
   number: Int,
   element_count: Size,
   directory: Block,
-  attribute_directory: Block? = none,  // This is none if the load didn't keep attributes.
+  attribute_directory: Block? = none,  // This is none for an old chapter.
 }
 
 pub fn Generation.directories(self) -> Directories {
   Directories { elements: @directory, attributes: @attribute_directory }
 }
+
+// An old chapter is one that was loaded before attributes were kept.
+pub fn Generation.is_old(self) -> Bool {
+  claim result == not @kept_attributes()
+
+  @attribute_directory is none
+}
+
+pub spec fn Generation.kept_attributes(self) -> Bool { @attribute_directory is not none }
 
 pub type Catalog {
   pub readonly last_number: Int = 0,

@@ -13,7 +13,7 @@ import ./tree { Index, ListName }
 pub data OldChapters { names: List<ChapterName> }
 
 // What a query found in one chapter. `values` has each match's value of the attribute that's shown.
-// It's none if there's no such attribute to show, or the chapter kept no attributes.
+// It's none if there's no such attribute to show, or the chapter is old.
 pub data Answer { matches: Entries, values: List<Text?>? }
   where values is not some(list) or list.size == matches.items.size
 
@@ -115,8 +115,7 @@ fn find_in_catalog(
 
   chosen = chosen_chapters(catalog, only)
   if query.needs_attributes(steps) {
-    names =
-      chosen.filter(chapter => chapter.1.attribute_directory is none).map(chapter => chapter.0)
+    names = chosen.filter(chapter => chapter.1.is_old()).map(chapter => chapter.0)
     if not names.is_empty() { fail OldChapters { names } }
   }
 
@@ -142,7 +141,7 @@ fn Answer.lacks_values(self) -> Bool { @values is none and not @matches.items.is
 
 // Answers a query in one chapter, from its index file.
 fn find_in_generation(book: Path, generation: Generation, steps: Query, shown: Text?) -> Answer {
-  proved require generation.attribute_directory is not none or not query.mentions_attribute(steps)
+  proved require generation.kept_attributes() or not query.mentions_attribute(steps)
   claim if succeeds { is_answer(result, steps, shown, book, generation) }
 
   // A file that's there, and is as `load` saved it, is never called damaged.
@@ -155,7 +154,7 @@ fn find_in_generation(book: Path, generation: Generation, steps: Query, shown: T
   }
 
   // The values are read along with the elements, from the one file.
-  kept = if generation.attribute_directory is none { none } else { shown }
+  kept = if generation.is_old() { none } else { shown }
   var lists = query.lists_in(steps)
   if kept is some(name) { lists.add(:attribute(name)) }
   part = read_index(book, generation, lists.keys())
@@ -191,7 +190,7 @@ spec fn has_chapters(found: [(ChapterName, Answer)], catalog: Catalog, only: Cha
 }
 
 spec fn covers_old_chapter(catalog: Catalog, only: ChapterName?) -> Bool {
-  any name: ChapterName { is_old(name, catalog) and is_covered(name, only) }
+  any name: ChapterName { is_old_chapter(name, catalog) and is_covered(name, only) }
 }
 
 spec fn is_covered(name: ChapterName, only: ChapterName?) -> Bool { only is none or only == name }
@@ -199,7 +198,7 @@ spec fn is_covered(name: ChapterName, only: ChapterName?) -> Bool { only is none
 // Of the chapters that a query covers, these are the ones whose loads kept no attributes.
 spec fn are_old_and_covered(names: [ChapterName], catalog: Catalog, only: ChapterName?) -> Bool {
   every name: ChapterName {
-    names.has(name) == (is_old(name, catalog) and is_covered(name, only))
+    names.has(name) == (is_old_chapter(name, catalog) and is_covered(name, only))
   }
 }
 
@@ -231,13 +230,13 @@ spec fn are_old_with_matches(
 ) -> Bool {
   every name: ChapterName {
     names.has(name)
-      == (is_old(name, catalog)
+      == (is_old_chapter(name, catalog)
         and any chapter in found { chapter.0 == name and chapter.1.matches.items.size > 0 })
   }
 }
 
-spec fn is_old(name: ChapterName, catalog: Catalog) -> Bool {
-  catalog.chapters.get(name) is some(generation) and generation.attribute_directory is none
+spec fn is_old_chapter(name: ChapterName, catalog: Catalog) -> Bool {
+  catalog.chapters.get(name) is some(generation) and not generation.kept_attributes()
 }
 
 // Every chapter that has a match has its values.
@@ -270,7 +269,7 @@ spec fn is_answer(
   generation: Generation,
 ) -> Bool {
   are_matches(found.matches, steps, book, generation)
-    and if shown is some(name) and generation.attribute_directory is not none {
+    and if shown is some(name) and generation.kept_attributes() {
       found.values is some(values) and are_values(values, name, found.matches, book, generation)
     } else {
       found.values is none
@@ -358,8 +357,7 @@ fn read_catalog(book: Path) -> Catalog? {
 }
 
 fn read_index(book: Path, generation: Generation, lists: [ListName]) -> Index {
-  proved require generation.attribute_directory is not none
-    or every it in lists { it is :element(_) }
+  proved require generation.kept_attributes() or every it in lists { it is :element(_) }
 
   file = BookFile.index(generation.number).path_in(book)
   opened = io.open(file) catch io.Error { reason: :missing, .. } { fail store.damaged(file) }

@@ -39,7 +39,7 @@ pub fn load(book: Path, name: ChapterName, index: Index) -> Generation {
         and last write_index(_, number, contents) returned _
         and number == added.number
         and index_file.stores(contents, added.directories(), index)
-        and added.attribute_directory is not none
+        and added.kept_attributes()
     }
   }
 
@@ -196,8 +196,8 @@ fn commit(locked: LockedFolder, catalog: Catalog) {
   locked.folder.save(BookFile.catalog.name(), catalog.encode())
 }
 
-// Removes old generations, and whatever killed writers have left. The change has been committed by
-// now, so a failure here is only a warning, and the next writer tries again.
+// Removes the indexes that are no longer used, and whatever killed writers have left. The change
+// has been committed by now, so a failure here is only a warning, and the next writer tries again.
 fn clean_up(locked: LockedFolder, catalog: Catalog) {
   // Whatever fails, it tries to remove everything else.
   claim io.Folder.list_names called
