@@ -42,44 +42,40 @@ pub fn Values.add(edit self, start: Size, take value: Text) {
   if @items.last()?.start != start { @items.push(Attribute { start, value }) }
 }
 
-// Says whether the attribute is on each element, in one pass over both lists.
+// Says whether the attribute is on each element.
 pub fn Values.are_on(self, elements: Entries, wanted: Text?) -> List<Bool> {
   claim result.size == elements.items.size
   claim every at, element in elements.items { result[at] == @is_on(element, wanted) }
 
-  prove every later in 0..@items.size {
-    every earlier in 0..later { @items[earlier].start < @items[later].start }
-  }
-
-  var verdicts = List<Bool>(), passed = 0
-  for element in elements.items {
-    while passed < @items.size and @items[passed].start < element.start {
-      invariant passed == 0 or @items[passed - 1].start < element.start
-
-      passed += 1
-    }
-
-    verdicts.push(
-      @items.get(passed) is some(it)
-        and it.start == element.start
-        and (wanted is none or wanted == it.value)
-    )
-  }
-
-  verdicts
+  @map_own(elements, own => own is some(value) and (wanted is none or wanted == value))
 }
 
-// Returns each element's own value, in one pass over both lists. It's none if the element has none.
+// Returns each element's own value. It's none if the element has none.
 pub fn Values.of_each(self, elements: Entries) -> List<Text?> {
   claim result.size == elements.items.size
   claim every at, element in elements.items { @is_own(result[at], element) }
+
+  @map_own(elements, own => own)
+}
+
+// Applies `f` to each element's own value, in one pass over both lists. The values are only lent,
+// so a condition copies none of them.
+fn Values.map_own<T>(self, elements: Entries, f: fn(Str?) -> T) -> List<T> {
+  claim result.size == elements.items.size
+  claim every at, element in elements.items {
+    if @items.any(it => it.start == element.start) {
+      every it in @items { it.start != element.start or result[at] == f(it.value) }
+    } else {
+      result[at] == f(none)
+    }
+  }
 
   // The starts rise all through the list, which is why one pass finds every element's value.
   prove every later in 0..@items.size {
     every earlier in 0..later { @items[earlier].start < @items[later].start }
   }
 
-  var values = List<Text?>(), passed = 0
+  var results = List<T>(), passed = 0
   for at, element in elements.items {
     invariant passed == 0
       or at == elements.items.size
@@ -87,12 +83,16 @@ pub fn Values.of_each(self, elements: Entries) -> List<Text?> {
 
     while passed < @items.size and @items[passed].start < element.start { passed += 1 }
 
-    values.push(
-      if @items.get(passed) is some(it) and it.start == element.start { it.value } else { none }
+    results.push(
+      if @items.get(passed) is some(it) and it.start == element.start {
+        f(it.value)
+      } else {
+        f(none)
+      }
     )
   }
 
-  values
+  results
 }
 
 table Entity | reference: Str | character: Char {
