@@ -39,6 +39,15 @@ fn can_start_name(c: Char) -> Bool {
   c is 'a'..='z' | 'A'..='Z' | '_' or (Int(c) > 127 and not c.is_space())
 }
 
+// Consumes a value in either kind of quotes, in a tag or in a query, and returns it as it's
+// written. Returns none if its quote isn't closed.
+pub fn read_quoted(edit scanner: scan.Scanner) -> Str? fails scan.ParseError {
+  quote = if scanner.rest.starts_with("'") { "'" } else { "\"" }
+  if not scanner.eat(quote) { fail scanner.error("expected a value in quotes") }
+  value = scanner.eat_until_text(quote)
+  if scanner.eat(quote) { value } else { none }
+}
+
 // A chapter is exactly one element, so input that was cut short can't pass for a whole chapter.
 fn Parser.read_chapter(edit self) {
   proved require @outline.reached == 0
@@ -112,23 +121,20 @@ fn Parser.read_rest_of_tag(edit self, start: Size) -> Bool {
     name = read_name(edit @scanner)
     @scanner.expect_token("=")
     @scanner.skip_while(whitespace)
-    value = @read_quoted_value()
+    value = @read_value()
     @attributes.get_or_insert(name, Values()).add(start, value)
   }
 }
 
-fn Parser.read_quoted_value(edit self) -> Text {
+fn Parser.read_value(edit self) -> Text {
   start = @scanner.offset()
-  quote = if @scanner.rest.starts_with("'") { "'" } else { "\"" }
-  if not @scanner.eat(quote) { fail @scanner.error("expected a value in quotes") }
-  value = @scanner.eat_until_text(quote)
 
   // As in XML, a value can't hold a <, so a missing quote can't hide the elements after it.
-  if value.has('<') or not @scanner.eat(quote) {
-    fail @scanner.error_at(start, "this quote isn't closed before the next < or the end")
+  if read_quoted(edit @scanner) is some(written) and not written.has('<') {
+    return attributes.read_value(written)
   }
 
-  attributes.read_value(value)
+  fail @scanner.error_at(start, "this quote isn't closed before the next < or the end")
 }
 
 fn Parser.read_closing_tag(edit self, innermost: OpenElement) {

@@ -86,7 +86,7 @@ fn read_condition(edit scanner: scan.Scanner, nesting: Int) -> Condition fails s
 
   if scanner.eat("@") {
     name = read_name(edit scanner)
-    return :attribute(name, if scanner.eat("=") { read_quoted(edit scanner) } else { none })
+    return :attribute(name, if scanner.eat("=") { read_value(edit scanner) } else { none })
   }
 
   first: Axis = if scanner.eat(".//") { :descendant } else { :child }
@@ -94,13 +94,9 @@ fn read_condition(edit scanner: scan.Scanner, nesting: Int) -> Condition fails s
 }
 
 // Unlike a chapter's value, this one is taken as it stands.
-fn read_quoted(edit scanner: scan.Scanner) -> Text fails scan.ParseError {
+fn read_value(edit scanner: scan.Scanner) -> Text fails scan.ParseError {
   start = scanner.offset()
-  quote = if scanner.rest.starts_with("'") { "'" } else { "\"" }
-  if not scanner.eat(quote) { fail scanner.error("expected a value in quotes") }
-  value = scanner.eat_until_text(quote)
-  if not scanner.eat(quote) { fail scanner.error_at(start, "this quote isn't closed") }
-  value
+  markup.read_quoted(edit scanner) else fail scanner.error_at(start, "this quote isn't closed")
 }
 
 // Returns the lists that it takes to answer a path.
