@@ -1,6 +1,5 @@
 // Path queries, such as `section//table[not(title)]/note`, and how they're answered from an index.
 import scan
-import ./attributes { Values }
 import ./entries { Entries, Entry, is_ancestor, is_parent }
 import ./markup
 import ./tree { Index, ListName, Name, has_name }
@@ -157,7 +156,6 @@ type Source { index: read Index, all: Entries? }
   }
 
 const no_entries = Entries()
-const no_values = Values()
 
 fn Source.named(self, name: Name) -> read Entries {
   claim every it: Entry { result.items.has(it) == has_name(@index.elements, it, name) }
@@ -168,13 +166,11 @@ fn Source.named(self, name: Name) -> read Entries {
   }
 }
 
-fn Source.values(self, name: Str) -> read Values { @index.attributes.get(name) else no_values }
-
 // Returns each match's own value of an attribute. `index` only needs that attribute's list.
 pub fn values_of(name: Str, matches: Entries, index: Index) -> List<Text?> {
   claim are_values_of(result, name, matches, index)
 
-  (index.attributes.get(name) else no_values).of_each(matches)
+  index.values(name).of_each(matches)
 }
 
 // Returns the elements at the end of the path, by one join for each step after the first. `index`
@@ -288,7 +284,7 @@ fn judge(candidates: Entries, condition: Condition, source: Source) -> List<Bool
   claim every at, it in candidates.items { result[at] == meets(it, condition, source.index) }
 
   match condition {
-    :attribute(name, value) => source.values(name).are_on(candidates, value)
+    :attribute(name, value) => source.index.values(name).are_on(candidates, value)
     :finds(steps) => follow(candidates, steps, source)
     :negation(inner) => judge(candidates, inner, source).map(is_met => not is_met)
   }

@@ -1,5 +1,5 @@
 // A chapter's index, and what it takes for its spans and depths to describe a tree.
-import ./attributes { Attributes }
+import ./attributes { Attributes, Values }
 import ./entries { Entries, Entry, is_ancestor, is_parent }
 
 pub data Index { elements: Elements, attributes: Attributes }
@@ -12,6 +12,11 @@ pub type Name = exact(Text) | wildcard
 
 // Which of an index's lists a path needs, for a step or for a condition on an attribute.
 pub type ListName = element(Name) | attribute(Text)
+
+const no_values = Values()
+
+// Returns an attribute's list, which is empty if no element has that attribute.
+pub fn Index.values(self, name: Str) -> read Values { @attributes.get(name) else no_values }
 
 // Merges the lists of all the names. The index has no such list, as it would double each file's
 // size.
