@@ -184,7 +184,11 @@ fn print_chapter(chapter: ChapterName, matches: [Entry]) {
 
   name = raw_name_bytes(chapter)
   io.with_stdout(
-    add => for it in matches { add(concat([name, "\t{it.start}\t{it.end}\t{it.depth}\n"])) }
+    add => for it in matches {
+      add(name)
+      add(place_columns(it))
+      add("\n")
+    }
   )
 }
 
@@ -199,8 +203,11 @@ fn print_with_values(chapter: ChapterName, matches: [Entry], values: [Text?]) {
 fn line_with_value(name: [u8], it: Entry, value: Text?) -> List<u8> {
   claim result == five_columns(name, it, value)
 
-  concat([name, "\t{it.start}\t{it.end}\t{it.depth}\t", column(value else ""), "\n"])
+  concat([name, place_columns(it), "\t", column(value else ""), "\n"])
 }
+
+// The three columns that follow a chapter's name. It's inline because it runs for every match.
+inline fn place_columns(it: Entry) -> Text { "\t{it.start}\t{it.end}\t{it.depth}" }
 
 fn column(value: Str) -> List<u8> {
   claim result == spaced(value)
