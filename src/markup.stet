@@ -40,8 +40,8 @@ fn can_start_name(c: Char) -> Bool {
 }
 
 // Consumes a value in either kind of quotes, in a tag or in a query, and returns it as it's
-// written. Returns none if its quote isn't closed.
-pub fn read_quoted(edit scanner: scan.Scanner) -> Str? fails scan.ParseError {
+// written. Returns none if its quote isn't closed. It's inline because it runs for every attribute.
+pub inline fn read_quoted(edit scanner: scan.Scanner) -> Str? fails scan.ParseError {
   quote = if scanner.rest.starts_with("'") { "'" } else { "\"" }
   if not scanner.eat(quote) { fail scanner.error("expected a value in quotes") }
   value = scanner.eat_until_text(quote)
