@@ -57,6 +57,22 @@ fn failure(exit_code: u8, message: Str) -> CommandResult {
   CommandResult { exit_code, stderr: "chapters: {message}\n" }
 }
 
+// More file operations than any command in these tests makes. So a test that interrupts a command
+// at each of `1..=most_operations` has tried every moment of it, and also a run that's left alone.
+const most_operations = 60
+
+// Pauses `command` just before its nth file operation, and runs `meanwhile`, which is given the
+// process. Returns both results. The second is none if the command ended before that operation.
+fn interrupt<A, B>(
+  operation: Int,
+  command: concurrent fn() -> A,
+  meanwhile: concurrent fn(Int) -> B,
+) -> (A, B?) {
+  results = sim.pause_at_file_operation(operation, 1m, command, meanwhile)
+  if operation == most_operations { expect results.1 is none }  // If this fails, raise the limit.
+  results
+}
+
 test "loading again makes a new generation, and leaves other chapters alone" with scenarios {
   with_book(() => {
     expect output("load book a -", input: second_draft) == "a\t3\t4\n"
@@ -607,15 +623,10 @@ test "however a book's path is written, a query that's overtaken is tried again"
   with_tool(() => {
     _ = output("load {plain} a first")
     for operation in 1..=most_operations {
-      (found, loaded) = sim.pause_at_file_operation(
-        operation,
-        1m,
-        () => output("query {book} /s"),
-        _ => output("load {plain} a first"),
-      )
+      (found, _) =
+        interrupt(operation, () => output("query {book} /s"), _ => output("load {plain} a first"))
 
       expect found == "a\t0\t29\t0\n"
-      if operation == most_operations { expect loaded is none }
     }
   })
 }
@@ -683,16 +694,14 @@ test "whenever a load overtakes --show, offsets and values are from one generati
   operation = each(1..=most_operations)
   with_tool(() => {
     _ = output("load book a -", input: "<s><n k='1'/><t k='2'/></s>")
-    (shown, loaded) = sim.pause_at_file_operation(
+    (shown, _) = interrupt(
       operation,
-      1m,
       () => output("query book n --show k"),
       _ => output("load book a -", input: "<s><t k='3'/><n k='4'/></s>"),
     )
 
     expect shown == "a\t3\t13\t1\t1\n" or shown == "a\t13\t23\t1\t4\n"
     if operation == 1 { expect shown == "a\t13\t23\t1\t4\n" }
-    if operation == most_operations { expect loaded is none }
   })
 }
 
@@ -720,26 +729,15 @@ test "whatever fails, the next change removes what was left" with scenarios {
   })
 }
 
-// Kills a command just before its nth file operation. Returns false if it ended before that one.
-fn kill_at(operation: Int, command: Str) -> Bool {
-  (_, killed) = sim.pause_at_file_operation(
-    operation,
-    1m,
-    () => run_command(command),
-    caller => sim.kill(caller),
-  )
-
-  killed is not none
+// Kills a command just before its nth file operation, if it gets that far.
+fn kill_at(operation: Int, command: Str) {
+  _ = interrupt(operation, () => run_command(command), caller => sim.kill(caller))
 }
-
-const most_operations = 60
 
 test "once a killed delete is found to have happened, a power cut can't undo it" with scenarios {
   operation = each(1..=most_operations)
   with_book(() => {
-    was_killed = kill_at(operation, "delete book a")
-    if operation == most_operations { expect not was_killed }  // So no operation was left out.
-
+    kill_at(operation, "delete book a")
     again = run_command("delete book a")
     expect again == CommandResult {} or again == failure(1, "there is no chapter a")
     scenarios.power_loss()
@@ -751,9 +749,7 @@ test "once a killed delete is found to have happened, a power cut can't undo it"
 test "a power cut in the load after a killed first load leaves a sound book" with scenarios {
   operation = each(1..=most_operations)
   with_tool(() => {
-    was_killed = kill_at(operation, "load book a first")
-    if operation == most_operations { expect not was_killed }
-
+    kill_at(operation, "load book a first")
     _ = simulate(only: [:power_loss], () => run_command("load book b second"))
     _ = output("load book b second")
     expect output("query book n --chapter b") == "b\t6\t10\t2\nb\t10\t14\t2\n"
@@ -812,16 +808,14 @@ test "no query of a damaged chapter keeps the load that mends it waiting" with s
   with_book(() => {
     if each(false, true) { remove_file("book/2.index") } else { write_file("book/2.index", "") }
 
-    (_, has_loaded) = sim.pause_at_file_operation(
+    (_, has_loaded) = interrupt(
       operation,
-      1m,
       () => run_command("query book s"),
       _ => scenarios.start_command("load book b second").wait_for_exit(1s) == 0,
     )
 
     expect has_loaded != false
     if operation == 1 { expect has_loaded == true }
-    if operation == most_operations { expect has_loaded is none }
   })
 }
 
@@ -829,12 +823,7 @@ test "a book that's being started is never taken for a damaged one" with scenari
   reader = each("list book", "query book s")
   operation = each(1..=most_operations)
   with_tool(() => {
-    (ran, _) = sim.pause_at_file_operation(
-      operation,
-      1m,
-      () => run_command(reader),
-      _ => output("load book a first"),
-    )
+    (ran, _) = interrupt(operation, () => run_command(reader), _ => output("load book a first"))
 
     expect ran == failure(1, "nothing has been loaded into book")
       or ran == CommandResult { stdout: output(reader) }
@@ -930,9 +919,8 @@ test "whenever another book is put at BOOK, a change is whole in one and absent 
     only_live_changed = (contents_of("live.twin"), contents_of("next"))
     only_next_changed = (contents_of("live"), contents_of("next.twin"))
     if is_link { link_book_to("live") } else { move("live", "book") }
-    (_, swapped) = sim.pause_at_file_operation(
+    (_, swapped) = interrupt(
       operation,
-      1m,
       () => output(command),
       _ => {
         if is_link { return link_book_to("next") }
@@ -941,7 +929,6 @@ test "whenever another book is put at BOOK, a change is whole in one and absent 
       },
     )
 
-    if operation == most_operations { expect swapped is none }
     scenarios.power_loss()
     if not is_link {
       move("book", if swapped is none { "live" } else { "next" })
@@ -958,12 +945,7 @@ fn sections(id: Str, count: Size) -> Text { "<c>\n{"<s id=\"{id}\"/>\n".repeat(c
 fn load_during(operation: Int, save: concurrent fn()) -> CommandResult {
   write_file("one.xml", sections("old", 1000))
   set_time_back()
-  (ran, _) = sim.pause_at_file_operation(
-    operation,
-    1m,
-    () => run_command("load book one one.xml"),
-    _ => save(),
-  )
+  (ran, _) = interrupt(operation, () => run_command("load book one one.xml"), _ => save())
 
   ran
 }
