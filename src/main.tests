@@ -47,11 +47,19 @@ fn remove_file(path: Str) {
   scenarios.main_host().edit_disk(disk => { _ = disk.files.swap_remove(path) })
 }
 
-fn files_in_book() -> List<Text> {
-  var paths = List<Text>()
-  scenarios.main_host().edit_disk(disk => { paths = disk.files.keys() })
-  paths.filter(path => path.starts_with("book/")).sorted()
+// Returns the name and the bytes of each file in a folder.
+fn contents_of(folder: Str) -> Map<Text, List<u8>> {
+  var contents = Map<Text, List<u8>>()
+  scenarios.main_host().edit_disk(
+    disk => for path, bytes in disk.files {
+      if path.strip_prefix("{folder}/") is some(name) { contents[name] = bytes }
+    }
+  )
+
+  contents
 }
+
+fn files_in_book() -> List<Text> { contents_of("book").keys().sorted() }
 
 fn failure(exit_code: u8, message: Str) -> CommandResult {
   CommandResult { exit_code, stderr: "chapters: {message}\n" }
@@ -324,13 +332,13 @@ test "a chapter may have every kind of markup" with scenarios {
   })
 }
 
-// The first version saved these, in hex here, for the second draft as chapter a.
-const saved_catalog: List<Text> = [
+// The first version saved this catalog and index, in hex here, for the second draft as chapter a.
+const catalog_of_a: List<Text> = [
   "6368617074657220636174616c6f6720310a2b8ebe04827f107a46016241618319244833766b8387",
   "ab02c7fcfa1ba42efc5e182d18350401",
 ]
 
-const saved_index: List<Text> = [
+const second_draft_index: List<Text> = [
   "81f609a103241f9f60f46116000081f609a103241f9f60f46112010381f609a203241f9f60f4610a",
   "02060e020a81ceb76641738387ab02c7fcfa1b12b8e2b3000e41748387ab02c7fcfa1b8b77ce2d0e",
   "0e416e8387ab02c7fcfa1bd382ed84181c11",
@@ -342,8 +350,8 @@ fn write_hex(path: Str, lines: [Text]) {
 
 test "a book that an earlier version saved can be read and added to" with scenarios {
   with_tool(() => {
-    write_hex("book/catalog", saved_catalog)
-    write_hex("book/1.index", saved_index)
+    write_hex("book/catalog", catalog_of_a)
+    write_hex("book/1.index", second_draft_index)
     expect output("load book b first") == "b\t2\t5\n"
     expect output("query book s/t/n") == "a\t6\t10\t2\na\t10\t14\t2\nb\t9\t13\t3\n"
     expect output("query book '*[not(t)]' --chapter a")
@@ -352,7 +360,7 @@ test "a book that an earlier version saved can be read and added to" with scenar
 }
 
 // The last version that kept no attributes saved this, for the second draft as chapters 10 and 9.
-const old_catalog: List<Text> = [
+const catalog_of_9_and_10: List<Text> = [
   "6368617074657220636174616c6f6720310af5258f3b827f107a4602644231308319244833766b83",
   "87ab02c7fcfa1ba42efc5e182d1835040141398319244833766b8387ab02c7fcfa1ba42efc5e182d",
   "18350402",
@@ -360,8 +368,8 @@ const old_catalog: List<Text> = [
 
 fn with_old_book(scene: fn()) {
   with_tool(() => {
-    write_hex("book/catalog", old_catalog)
-    for number in [1, 2] { write_hex("book/{number}.index", saved_index) }
+    write_hex("book/catalog", catalog_of_9_and_10)
+    for number in [1, 2] { write_hex("book/{number}.index", second_draft_index) }
     scene()
   })
 }
@@ -537,7 +545,7 @@ test "only the unfinished saves of the book's own files are removed" with scenar
       write_file("book/{name}", "mine")
     }
 
-    kept = files_in_book().filter(path => path != "book/2.index")
+    kept = files_in_book().filter(name => name != "2.index")
     for name in ["catalog", "9.index"] { write_file("book/.{name}.0123456789abcdef.saving~", "") }
     _ = output("delete book b")
     expect files_in_book() == kept
@@ -561,7 +569,7 @@ test "a file that can't be removed doesn't keep the other old ones" with scenari
       expect run_command(command).exit_code == 0
     }
 
-    expect files_in_book() == ["book/1.index/stuck", "book/5.index", "book/catalog"]
+    expect files_in_book() == ["1.index/stuck", "5.index", "catalog"]
   })
 }
 
@@ -724,8 +732,8 @@ test "whatever fails, the next change removes what was left" with scenarios {
   with_book(() => {
     _ = simulate(() => run_command(command))
     _ = output("delete book b")
-    in_use = output("list book").lines().map(line => "book/{line.split('\t').list()[1]}.index")
-    expect files_in_book() == in_use + ["book/catalog"]
+    in_use = output("list book").lines().map(line => "{line.split('\t').list()[1]}.index")
+    expect files_in_book() == in_use + ["catalog"]
   })
 }
 
@@ -865,7 +873,7 @@ test "a book that's moved to BOOK while a load is saving keeps its chapters" wit
     for name in ["w", "x", "y", "z"] { _ = output("load rebuilt {name} second") }
     scenarios.set_disk_fault(:slow(1s))
     loader = scenarios.start_command("load book c second")
-    while not files_in_book().any(path => path.contains("3.index")) {
+    while not files_in_book().any(name => name.contains("3.index")) {
       expect loader.wait_for_exit(100ms) is none
     }
 
@@ -882,18 +890,6 @@ test "a book that's moved to BOOK while a load is saving keeps its chapters" wit
 fn link_book_to(folder: Path) {
   scenarios.main_host().run_function(() => file_details.make_symlink(folder, "link"))
   move("link", "book")
-}
-
-// Returns the name and the bytes of each file in a folder.
-fn contents_of(folder: Str) -> Map<Text, List<u8>> {
-  var contents = Map<Text, List<u8>>()
-  scenarios.main_host().edit_disk(
-    disk => for path, bytes in disk.files {
-      if path.strip_prefix("{folder}/") is some(name) { contents[name] = bytes }
-    }
-  )
-
-  contents
 }
 
 // Makes two books whose files have the same names, each with leftovers for a cleanup to remove.
