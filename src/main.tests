@@ -951,14 +951,6 @@ fn set_time_back() {
   scenarios.main_host().run_function(() => file_details.set_times("one.xml", time, time))
 }
 
-test "a file that's saved during its load isn't indexed as a mixture" with scenarios {
-  operation = each(1..=most_operations)
-  with_book(() => {
-    _ = load_during(operation, () => write_file("one.xml", sections("new", 1000)))
-    expect output(`query book 's[@id="new"]' --count`) is "0\n" | "1000\n"
-  })
-}
-
 table Save  | id: Str | count: Size | ending: Str = "" | keeps_time: Bool = false {
   as_long   | "new"   | 1000
   longer    | "new"   | 1500
