@@ -1,24 +1,23 @@
-// These tests run the real main on a simulated machine.
+// What the tests in end_to_end/ share. They run the real main on a simulated machine, and only this
+// file can name main.
 import codec
 import file_details
 import io
-import random
 import sim
 import system { FileTime }
 import tasks
 import server/scenarios {
   CommandResult, check_all_or_nothing, check_concurrent, read_file_bytes, run_command, write_file,
 }
-import ./model { Route, Stroke, Tag }
 
 // The two drafts differ in every list, so a mixture of them can't pass for either.
-const first_draft = "<s><s><t><n/></t></s><n/></s>"
-const second_draft = "<s><t><n/><n/></t></s>"
+pub const first_draft = "<s><s><t><n/></t></s><n/></s>"
+pub const second_draft = "<s><t><n/><n/></t></s>"
 
 // Between them, these commands show the catalog and every list of every chapter.
-const state: List<Text> = ["list book", "query book s", "query book t", "query book n"]
+pub const state: List<Text> = ["list book", "query book s", "query book t", "query book n"]
 
-fn with_tool(scene: fn()) {
+pub fn with_tool(scene: fn()) {
   scenarios.run(
     main,
     autostart: false,
@@ -28,7 +27,7 @@ fn with_tool(scene: fn()) {
 }
 
 // Starts with the first draft loaded as the chapters a and b.
-fn with_book(scene: fn()) {
+pub fn with_book(scene: fn()) {
   with_tool(() => {
     expect output("load book a first") == "a\t1\t5\n"
     expect output("load book b first") == "b\t2\t5\n"
@@ -37,18 +36,22 @@ fn with_book(scene: fn()) {
 }
 
 // Runs a command that has to succeed quietly.
-fn output(command: Str, input: [u8] = []) -> Text {
+pub fn output(command: Str, input: [u8] = []) -> Text {
   ran = run_command(command, input)
   expect ran.exit_code == 0 and ran.stderr == ""
   ran.stdout
 }
 
-fn remove_file(path: Str) {
+pub fn remove_file(path: Str) {
   scenarios.main_host().edit_disk(disk => { _ = disk.files.swap_remove(path) })
 }
 
+pub fn move(from: Path, to: Path) {
+  scenarios.main_host().run_function(() => io.rename(from, to))
+}
+
 // Returns the name and the bytes of each file in a folder.
-fn contents_of(folder: Str) -> Map<Text, List<u8>> {
+pub fn contents_of(folder: Str) -> Map<Text, List<u8>> {
   var contents = Map<Text, List<u8>>()
   scenarios.main_host().edit_disk(
     disk => for path, bytes in disk.files {
@@ -59,19 +62,19 @@ fn contents_of(folder: Str) -> Map<Text, List<u8>> {
   contents
 }
 
-fn files_in_book() -> List<Text> { contents_of("book").keys().sorted() }
+pub fn files_in_book() -> List<Text> { contents_of("book").keys().sorted() }
 
-fn failure(exit_code: u8, message: Str) -> CommandResult {
+pub fn failure(exit_code: u8, message: Str) -> CommandResult {
   CommandResult { exit_code, stderr: "chapters: {message}\n" }
 }
 
 // More file operations than any command in these tests makes. So a test that interrupts a command
 // at each of `1..=most_operations` has tried every moment of it, and also a run that's left alone.
-const most_operations = 60
+pub const most_operations = 60
 
 // Pauses `command` just before its nth file operation, and runs `meanwhile`, which is given the
 // process. Returns both results. The second is none if the command ended before that operation.
-fn interrupt<A, B>(
+pub fn interrupt<A, B>(
   operation: Int,
   command: concurrent fn() -> A,
   meanwhile: concurrent fn(Int) -> B,
@@ -79,257 +82,6 @@ fn interrupt<A, B>(
   results = sim.pause_at_file_operation(operation, 1m, command, meanwhile)
   if operation == most_operations { expect results.1 is none }  // If this fails, raise the limit.
   results
-}
-
-test "loading again makes a new generation, and leaves other chapters alone" with scenarios {
-  with_book(() => {
-    expect output("load book a -", input: second_draft) == "a\t3\t4\n"
-    expect output("list book") == "a\t3\t4\nb\t2\t5\n"
-    expect output("query book s//s") == "b\t3\t21\t1\n"
-  })
-}
-
-test "a query prints each match once, in order, without the chapter's text" with scenarios {
-  with_book(() => {
-    write_file("first", "")
-    expect output("query book s//n") == "a\t9\t13\t3\na\t21\t25\t1\nb\t9\t13\t3\nb\t21\t25\t1\n"
-    expect output("query book s//t/n --chapter b") == "b\t9\t13\t3\n"
-    expect output("query book s//n --count") == "4\n"
-    expect output("query book n/s") == "" and output("query book n/s --count") == "0\n"
-    expect run_command("query book s/") == failure(1, "column 3 of the path: expected a name")
-    expect run_command("query book s --chapter c") == failure(1, "there is no chapter c")
-  })
-}
-
-test "a query reads the lists that only its conditions name" with scenarios {
-  with_book(() => {
-    expect output("query book 's[not(t[n])]' --chapter a") == "a\t0\t29\t0\n"
-    expect output("query book 's[.//t/n]' --count") == "4\n"
-    expect output("query book 't[*]' --count") == "2\n"
-    expect output("query book '/s/*' --chapter b") == "b\t3\t21\t1\nb\t21\t25\t1\n"
-    expect run_command("query book 's[]'") == failure(1, "column 3 of the path: expected a name")
-  })
-}
-
-test "conditions on attributes and on what's inside work together" with scenarios {
-  text = `<c><s id="a"><t><h/><n k="q"/></t><s><t><r><h/><n k='Q&amp;A' k="q"/></r></t></s></s>`
-    + "<n k=\"\"/><n v=\"a&#x2F;b]\r\n&amp;lt;&mdash;\"/></c>"
-  with_tool(() => {
-    write_file("one.xml", text)
-    expect output("load notes 1 one.xml") == "1\t1\t12\n"
-    remove_file("one.xml")
-    expect output(`query notes 's[@id="a"]//n[@k="q"]'`) == "1\t20\t30\t3\n"
-    expect output("query notes 't[not(h)]'") == "1\t37\t77\t3\n"
-    expect output(`query notes "s[.//*[h][n[@k='Q&A']]]"`) == "1\t3\t85\t1\n1\t34\t81\t2\n"
-    expect output("query notes '/c/*[not(@k)]'") == "1\t3\t85\t1\n1\t94\t129\t1\n"
-    expect output("query notes '*[not(.//s)][.//n]' --chapter 1 --count") == "4\n"
-    expect output(`query notes 'n[@v="a/b] &lt;&mdash;"]'`) == "1\t94\t129\t1\n"
-    expect run_command("query notes 's[//n]'")
-      == failure(1, "column 3 of the path: expected a name")
-  })
-}
-
-test "--show adds each match's own value as a fifth column" with scenarios {
-  ten = `<c><s id="intro"><t/><s><t id="t1"/></s></s><s id='Q&amp;A' id="x" k=""><t/></s></c>`
-  two = `<c><s id="caf&#233;&#9;1&#13;&#10;2" k="q"/></c>`
-  with_tool(() => {
-    write_file("ten.xml", ten)
-    expect output("load shown 10 ten.xml") == "10\t1\t7\n"
-    expect output("load shown 2 -", input: two) == "2\t2\t2\n"
-    remove_file("ten.xml")
-    expect output("query shown s --show id")
-      == "2\t3\t44\t1\tcafé 1  2\n10\t3\t44\t1\tintro\n10\t21\t40\t2\t\n10\t44\t80\t1\tQ&A\n"
-    expect output("query shown 's[@id]//t' --show id")
-      == "10\t17\t21\t2\t\n10\t24\t36\t3\tt1\n10\t72\t76\t2\t\n"
-    expect output("query shown '/c/*' --chapter 10 --show k") == "10\t3\t44\t1\t\n10\t44\t80\t1\t\n"
-    expect output(`query shown 's[@k="q"]' --show ID`) == "2\t3\t44\t1\t\n"
-    expect output("query shown s --show id --count") == "4\n"
-  })
-}
-
-test "in a bushy chapter, --show adds the model's values to the plain lines" (seed: u32)
-    with scenarios {
-  var rng = random.new(seed)
-  chapter = model.draw_chapter(edit rng)
-  routes = List.filled_by(3, _ => model.draw_route(edit rng, 1))
-  with_tool(() => {
-    _ = output("load book a -", input: chapter.markup)
-    for at, route in routes {
-      command = "query book '{model.write_route(route)}'"
-      key = Tag.all[at]
-      lines = output(command).lines().map(line => "{line}")
-      matches = chapter.find(route)
-      expect lines.size == matches.size
-      expect output("{command} --show {key.name}")
-        == List.filled_by(lines.size, i => "{lines[i]}\t{matches[i].shown(key)}\n").join("")
-    }
-  })
-}
-
-test "only a value's tabs and line breaks are changed as it's shown" with scenarios {
-  with_tool(() => {
-    _ = output("load book a -", input: "<s k='&#10;&#9; &quot;&#11;&#x85;&#13;' j='1\r\n2'/>")
-    expect output("query book s --show k") == "a\t0\t50\t0\t   \"\u{b}\u{85} \n"
-    expect output("query book s --show j") == "a\t0\t50\t0\t1 2\n"
-  })
-}
-
-test "--show takes any name that a condition does" with scenarios {
-  name = each("xml:id", "_a-1.b", "名", "not")
-  with_tool(() => {
-    _ = output("load book a -", input: "<s {name}='v'/>")
-    expect output("query book 's[@{name}]' --show {name}") == "a\t0\t{name.size + 9}\t0\tv\n"
-  })
-}
-
-test "--show refuses anything but a name, even with --count" with scenarios {
-  name = each("@id", "*", "", " id", "id ", "1d", "-id", "a/b", "id]", `id="x"`, "id,k")
-  with_book(() => {
-    for rest in ["s", "absent", "s --count"] {
-      expect run_command("query book {rest} --show '{name}'")
-        == failure(1, "--show needs an attribute's name, such as id")
-    }
-  })
-}
-
-test "an axis is refused, though a chapter's names may have ::" with scenarios {
-  with_tool(() => {
-    _ = output("load book 1 -", input: `<section><table/><db:table xml:id="std::map"/></section>`)
-    expect run_command("query book 'table[not(ancestor::section)]'")
-      == failure(1, "column 19 of the path: axes aren't supported")
-    expect output(`query book 'db:table[@xml:id="std::map"]' --show xml:id`)
-      == "1\t17\t46\t1\tstd::map\n"
-
-    expect output("load book 2 -", input: `<c><a::b c::d="1"/><table/></c>`) == "2\t2\t3\n"
-    expect output("query book 'c/*'") == "2\t3\t19\t1\n2\t19\t27\t1\n"
-    expect run_command("query book '*' --show c::d")
-      == failure(1, "--show needs an attribute's name, such as id")
-  })
-}
-
-test "an option with a value can't be given twice, but --count can" with scenarios {
-  option = each("--chapter", "--show")
-  with_book(() => {
-    for again in ["{option} b", "{option} a", "{option}=b", "--count {option} b"] {
-      expect run_command("query book s {option} a {again}")
-        == failure(2, "{option} was given twice (see --help)")
-    }
-
-    expect output("query book s --count --chapter a --show k --count") == "2\n"
-  })
-}
-
-test "a refused path's column counts characters, even past a line break" with scenarios {
-  with_book(() => {
-    expect run_command("query book 's[@k=\"é\n\"'")
-      == failure(1, "column 10 of the path: expected ]")
-  })
-}
-
-// Generated paths are short and have few names, so they wouldn't notice a list that wasn't read.
-test "a long path finds its match, and every one of its names counts" with scenarios {
-  names = List.filled_by(40, at => "n{at}")
-  opening = names.map(name => "<{name}>").join("")
-  closing = names.reversed().map(name => "</{name}>").join("")
-  with_tool(() => {
-    _ = output("load book a -", input: opening + "<end/>" + closing)
-    for separator in ["/", "//"] {
-      expect output("query book {names.join(separator)}/end")
-        == "a\t{opening.size}\t{opening.size + 6}\t40\n"
-    }
-
-    for at in 0..names.size {
-      var others = copy names
-      others[at] = "end"
-      expect output("query book {others.join("//")}/end") == ""
-    }
-  })
-}
-
-test "each of many chapters is answered from its own lists" with scenarios {
-  with_tool(() => {
-    // Chapter n has its note n bytes further on. They aren't loaded in the order of their names.
-    for n in reverse 10..40 {
-      _ = output("load book {n} -", input: "<s>{" ".repeat(n)}<n/></s>")
-    }
-
-    lines = List.filled_by(30, at => 10 + at).map(n => "{n}\t{n + 3}\t{n + 7}\t1\n")
-    expect output("query book s/n") == lines.join("")
-    for at, line in lines { expect output("query book s/n --chapter {10 + at}") == line }
-  })
-}
-
-test "chapters come in the order of their numbers, in both list and query" with scenarios {
-  with_tool(() => {
-    expect output("load book 10 -", input: "<c><n/></c>") == "10\t1\t2\n"
-    expect output("load book 2.10 -", input: "<c> <n/></c>") == "2.10\t2\t2\n"
-    expect output("load book 18446744073709551616 -", input: "<n/>")
-      == "18446744073709551616\t3\t1\n"
-    expect output("load book 02.10 -", input: "<c><n><n/></n></c>") == "02.10\t4\t3\n"
-    expect output("load book 2.9 -", input: "<c><t><n/></t></c>") == "2.9\t5\t3\n"
-    expect output("load book 2 -", input: "<c/>") == "2\t6\t1\n"
-    expect output("list book")
-      == "2\t6\t1\n2.9\t5\t3\n02.10\t4\t3\n2.10\t2\t2\n10\t1\t2\n18446744073709551616\t3\t1\n"
-    expect output("query book n")
-      == "2.9\t6\t10\t2\n02.10\t3\t14\t1\n02.10\t6\t10\t2\n2.10\t4\t8\t1\n10\t3\t7\t1\n"
-        + "18446744073709551616\t0\t4\t0\n"
-  })
-}
-
-test "names with equal numbers are different chapters to every command" with scenarios {
-  with_tool(() => {
-    _ = output("load book 7 first")
-    _ = output("load book 07 second")
-    expect output("list book") == "07\t2\t4\n7\t1\t5\n"
-    expect output("query book /s --chapter 7") == "7\t0\t29\t0\n"
-    expect output("query book /s --chapter 07") == "07\t0\t22\t0\n"
-    expect run_command("query book s --chapter 007") == failure(1, "there is no chapter 007")
-    expect run_command("delete book 007") == failure(1, "there is no chapter 007")
-    _ = output("delete book 07")
-    expect output("list book") == "7\t1\t5\n"
-  })
-}
-
-test "offsets count every byte of the file, from its byte-order mark on" with scenarios {
-  text = "\u{feff}<s>\r\né<n/></s>"
-  with_tool(() => {
-    write_file("marked", text)
-    _ = output("load book a marked")
-    _ = output("load book b -", input: text)
-    expect output("query book n") == "a\t10\t14\t1\nb\t10\t14\t1\n"
-  })
-}
-
-test "a chapter goes through a load, a refused draft, a reload and a delete" with scenarios {
-  text =
-    "\u{feff}<?xml version=\"1.0\"?>\n<s>é<!-- <n/> --><s><n/><![CDATA[<n/>]]></s><n>x</n ></s>\n"
-  with_tool(() => {
-    write_file("one.xml", text)
-    expect output("load drafts 1 one.xml") == "1\t1\t4\n"
-    expect run_command("load drafts 1 -", input: "<s><t><n/></t>")
-      == failure(1, "-:1:1: <s> is never closed")
-    expect output("query drafts s//n") == "1\t46\t50\t2\n1\t70\t79\t1\n"
-    expect output("load drafts 1 -", input: "<s><t/></s>") == "1\t2\t2\n"
-    expect output("query drafts n --count --count") == "0\n"
-    expect output("delete drafts 1") == ""
-    expect run_command("query drafts s --chapter 1") == failure(1, "there is no chapter 1")
-    expect output("load drafts 1 -", input: "<s/>") == "1\t3\t1\n"
-  })
-}
-
-test "a chapter may have every kind of markup" with scenarios {
-  text = """
-    <?xml version="1.0"?>
-    <!-- <db:note/> -->
-    <章 id="one" title = 'A "long" day'>
-      Fish &amp; chips<![CDATA[<db:note>]]><?page 2?><db:note></db:note >
-      <db:note />
-    </章>
-    """
-  with_tool(() => {
-    expect output("load book a -", input: text) == "a\t1\t3\n"
-    expect output("query book /章/db:note --count") == "2\n"
-  })
 }
 
 // The first version saved this catalog and index, in hex here, for the second draft as chapter a.
@@ -504,29 +256,6 @@ test "a read that fails is never taken for an empty list or a missing chapter" w
   })
 }
 
-test "a chapter's name is never taken for a path" with scenarios {
-  with_tool(() => {
-    for name in ["../first", "catalog", "第一章 ".repeat(100)] {
-      _ = output("load book '{name}' first")
-    }
-
-    expect output("list book") == "../first\t1\t5\ncatalog\t2\t5\n{"第一章 ".repeat(100)}\t3\t5\n"
-    expect run_command("load book '' first").exit_code == 2
-    expect run_command("load book 'a\tb' first").exit_code == 2
-  })
-}
-
-test "a deleted chapter is gone, and its generation's number isn't reused" with scenarios {
-  with_book(() => {
-    expect output("delete book b") == ""
-    expect run_command("delete book b") == failure(1, "there is no chapter b")
-    expect output("query book /s") == "a\t0\t29\t0\n"
-    expect output("delete book a") == ""
-    expect output("list book") == "" and output("query book s") == ""
-    expect output("load book b second") == "b\t3\t4\n"
-  })
-}
-
 test "old generations and leftovers are removed, and other files are kept" with scenarios {
   with_book(() => {
     others = ["notes.index", "01.index", "+9.index", "0.index", "9.index.bak"]
@@ -570,16 +299,6 @@ test "a file that can't be removed doesn't keep the other old ones" with scenari
     }
 
     expect files_in_book() == ["1.index/stuck", "5.index", "catalog"]
-  })
-}
-
-test "a refused load changes nothing" with scenarios {
-  with_book(() => {
-    expect run_command("load book a -", input: "<s>\n<t>")
-      == failure(1, "-:2:1: <t> is never closed")
-    expect run_command("load book a -", input: [0xff]) == failure(1, "-: the text isn't UTF-8")
-    expect run_command("load book a absent") == failure(1, "absent: no such file or folder")
-    expect output("list book") == "a\t1\t5\nb\t2\t5\n"
   })
 }
 
@@ -864,10 +583,6 @@ test "whatever fails among three loads at once, none that finished is lost" with
   })
 }
 
-fn move(from: Path, to: Path) {
-  scenarios.main_host().run_function(() => io.rename(from, to))
-}
-
 test "a book that's moved to BOOK while a load is saving keeps its chapters" with scenarios {
   with_book(() => {
     for name in ["w", "x", "y", "z"] { _ = output("load rebuilt {name} second") }
@@ -1002,44 +717,5 @@ test "a file that's replaced by a rename during its load is indexed whole" with 
     expect load_during(operation, () => move("new.xml", "one.xml")).exit_code == 0
     counts = ["old", "new"].map(id => output("query book 's[@id=\"{id}\"]' --count"))
     expect counts == ["1000\n", "0\n"] or counts == ["0\n", "1500\n"]
-  })
-}
-
-type Name = one | two | three
-type Action = put(Name, Tag, List<Stroke>) | drop(Name) | cut_power
-type History = List<Action> where it.size <= 8
-
-test "after any history, a query finds what's in each chapter's latest text" (
-  history: History,
-  route: Route,
-) with scenarios {
-  with_tool(() => {
-    var latest = Map<Text, model.Chapter>()
-    for action in [Action.put(:two, :a, [])] + history {
-      match action {
-        :put(name, root, strokes) => {
-          chapter = model.write_chapter(root, strokes)
-          _ = output("load book {name.name} -", input: chapter.markup)
-          latest[name.name] = chapter
-        }
-        :drop(name) => {
-          was_there = latest.swap_remove(name.name) is not none
-          expect run_command("delete book {name.name}").exit_code == if was_there { 0 } else { 1 }
-        }
-        :cut_power => scenarios.power_loss()
-      }
-
-      for path in [route, model.plain(route)] {
-        var expected = ""
-        for name in ["one", "three", "two"] {
-          chapter = latest.get(name) else continue
-          for it in chapter.find(path) {
-            expected.add("{name}\t{it.start}\t{it.end}\t{it.depth}\n")
-          }
-        }
-
-        expect output("query book '{model.write_route(path)}'") == expected
-      }
-    }
   })
 }
