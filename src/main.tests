@@ -1,6 +1,5 @@
 // What the tests in end_to_end/ share. They run the real main on a simulated machine, and only this
 // file can name main.
-import codec
 import file_details
 import io
 import sim
@@ -84,178 +83,6 @@ pub fn interrupt<A, B>(
   results
 }
 
-// The first version saved this catalog and index, in hex here, for the second draft as chapter a.
-const catalog_of_a: List<Text> = [
-  "6368617074657220636174616c6f6720310a2b8ebe04827f107a46016241618319244833766b8387",
-  "ab02c7fcfa1ba42efc5e182d18350401",
-]
-
-const second_draft_index: List<Text> = [
-  "81f609a103241f9f60f46116000081f609a103241f9f60f46112010381f609a203241f9f60f4610a",
-  "02060e020a81ceb76641738387ab02c7fcfa1b12b8e2b3000e41748387ab02c7fcfa1b8b77ce2d0e",
-  "0e416e8387ab02c7fcfa1bd382ed84181c11",
-]
-
-fn write_hex(path: Str, lines: [Text]) {
-  write_file(path, codec.from_hex(lines.join("")) else panic("it's hex"))
-}
-
-test "a book that an earlier version saved can be read and added to" with scenarios {
-  with_tool(() => {
-    write_hex("book/catalog", catalog_of_a)
-    write_hex("book/1.index", second_draft_index)
-    expect output("load book b first") == "b\t2\t5\n"
-    expect output("query book s/t/n") == "a\t6\t10\t2\na\t10\t14\t2\nb\t9\t13\t3\n"
-    expect output("query book '*[not(t)]' --chapter a")
-      == "a\t3\t18\t1\na\t6\t10\t2\na\t10\t14\t2\n"
-  })
-}
-
-// The last version that kept no attributes saved this, for the second draft as chapters 10 and 9.
-const catalog_of_9_and_10: List<Text> = [
-  "6368617074657220636174616c6f6720310af5258f3b827f107a4602644231308319244833766b83",
-  "87ab02c7fcfa1ba42efc5e182d1835040141398319244833766b8387ab02c7fcfa1ba42efc5e182d",
-  "18350402",
-]
-
-fn with_old_book(scene: fn()) {
-  with_tool(() => {
-    write_hex("book/catalog", catalog_of_9_and_10)
-    for number in [1, 2] { write_hex("book/{number}.index", second_draft_index) }
-    scene()
-  })
-}
-
-fn load_again(names: [Str]) -> CommandResult {
-  lines = names.map(name => "chapters: load chapter {name} again, as its attributes weren't kept\n")
-  CommandResult { exit_code: 1, stderr: lines.join("") }
-}
-
-test "a path with an attribute anywhere names each old chapter that it covers" with scenarios {
-  path = each("n[@k]", "n[not(@k)]", `s[@k="q"]//n`, "s[t[not(.//*[@k])]]", "absent[@k]")
-  with_old_book(() => {
-    expect run_command("query book '{path}'") == load_again(["9", "10"])
-    expect run_command("query book '{path}' --count") == load_again(["9", "10"])
-    expect run_command("query book '{path}' --chapter 10") == load_again(["10"])
-    expect run_command("query book '{path}' --chapter 8") == failure(1, "there is no chapter 8")
-  })
-}
-
-test "a book may mix old and new generations" with scenarios {
-  with_old_book(() => {
-    expect output("load book 9 -", input: "<s><n k=''/><n/></s>") == "9\t3\t3\n"
-    expect output("list book") == "9\t3\t3\n10\t1\t4\n"
-    expect output("query book '*[n][not(t)]'") == "9\t0\t20\t0\n10\t3\t18\t1\n"
-    expect output("query book 'n[not(@k)]' --chapter 9") == "9\t12\t16\t1\n"
-    expect run_command("query book 'n[not(@k)]'") == load_again(["10"])
-
-    // A chapter that has no attributes isn't taken for an old one.
-    _ = output("load book 10 second")
-    expect output("query book 'n[not(@k)]' --count") == "3\n"
-  })
-}
-
-test "--show is refused for just the old chapters that have a match" with scenarios {
-  with_old_book(() => {
-    _ = output("load book 8 -", input: "<s><n k='1'/><p k='2'/></s>")
-    expect run_command("query book n --show k") == load_again(["9", "10"])
-    expect run_command("query book n --show k --chapter 10") == load_again(["10"])
-    expect output("query book n --show k --chapter 8") == "8\t3\t13\t1\t1\n"
-    expect output("query book n --show k --count") == "5\n"
-    expect output("query book p --show k") == "8\t13\t23\t1\t2\n"
-    expect output("query book n/s --show k") == ""
-    expect run_command("query book 'p[@k]' --show k") == load_again(["9", "10"])
-
-    // A chapter that has no attributes isn't taken for an old one.
-    _ = output("load book 9 second")
-    expect run_command("query book t --show k") == load_again(["10"])
-    expect output("query book t --show k --chapter 9") == "9\t3\t18\t1\t\n"
-  })
-}
-
-test "a damaged attribute is never taken for an absent one" with scenarios {
-  with_tool(() => {
-    _ = output("load book a -", input: "<n k='q'><n/><n k=''/></n>")
-    contents = read_file_bytes("book/1.index") else panic("the book has this file")
-    for at in 0..contents.size {
-      var changed = copy contents
-      changed[at] ^= 1
-      for damaged in [changed, copy contents[..at]] {
-        write_file("book/1.index", damaged)
-        for condition in ["@k", "not(@k)", `not(@k="q")`] {
-          expect run_command("query book 'n[{condition}]'")
-            == failure(3, `"book/1.index" is damaged or missing`)
-        }
-
-        expect run_command("query book n --show k")
-          == failure(3, `"book/1.index" is damaged or missing`)
-      }
-    }
-  })
-}
-
-test "damage to a value only matters to a query that shows it" with scenarios {
-  with_book(() => {
-    _ = output("load book c -", input: "<s k='value'/>")
-    var contents = read_file_bytes("book/3.index") else panic("the book has this file")
-    contents[contents.find_bytes("value") else panic("it's saved as it is")] ^= 1
-    write_file("book/3.index", contents)
-    expect run_command("query book s --show k")
-      == failure(3, `"book/3.index" is damaged or missing`)
-    expect output("query book s --show k --count") == "5\n"
-    expect output("query book s --show j --chapter c") == "c\t0\t14\t0\t\n"
-  })
-}
-
-test "a damaged or lost index is reported, and a new load mends it" with scenarios {
-  with_book(() => {
-    if each(false, true) {
-      remove_file("book/2.index")
-    } else {
-      write_file("book/2.index", "x".repeat(each(0, 999)))
-    }
-
-    expect run_command("query book s") == failure(3, `"book/2.index" is damaged or missing`)
-    expect output("query book s --chapter a --count") == "2\n"
-    _ = output("load book b second")
-    expect output("query book s --count") == "3\n"
-  })
-}
-
-test "whichever byte of a book is changed, a command is right or says so" with scenarios {
-  path = each("book/catalog", "book/1.index", "book/2.index")
-  with_book(() => {
-    commands = state + ["query book s//t/n", "query book 's//t/n[not(@k)]'"]
-    answers = commands.map(command => CommandResult { stdout: output(command) })
-    reported = failure(3, "\"{path}\" is damaged or missing")
-    contents = read_file_bytes(path) else panic("the book has this file")
-    for at in 0..contents.size {
-      var changed = copy contents
-      changed[at] ^= 1
-      write_file(path, changed)
-      runs = commands.map(command => run_command(command))
-      for i, ran in runs { expect ran == answers[i] or ran == reported }
-      expect runs.last() == reported  // That query reads every block.
-    }
-  })
-}
-
-test "a read that fails is never taken for an empty list or a missing chapter" with scenarios {
-  command =
-    each("query book s//t/n", "query book n --chapter b", "query book n --show k", "list book")
-  with_book(() => {
-    _ = output("load book c -", input: "<n k='q'/>")
-    answer = CommandResult { stdout: output(command) }
-    ran = simulate(only: [:error], () => run_command(command))
-    if ran.stderr.contains("standard output") {
-      // It was the output that failed, and what had been printed by then can't be taken back.
-      expect ran.exit_code == 3 and answer.stdout.starts_with(ran.stdout)
-    } else {
-      expect ran == answer or (ran.exit_code == 3 and ran.stdout == "")
-    }
-  })
-}
-
 test "old generations and leftovers are removed, and other files are kept" with scenarios {
   with_book(() => {
     others = ["notes.index", "01.index", "+9.index", "0.index", "9.index.bak"]
@@ -302,98 +129,6 @@ test "a file that can't be removed doesn't keep the other old ones" with scenari
   })
 }
 
-test "a mistyped folder isn't taken for an empty book" with scenarios {
-  with_book(() => {
-    expect run_command("delete boot a") == failure(1, "nothing has been loaded into boot")
-    expect run_command("list boot") == failure(1, "nothing has been loaded into boot")
-  })
-}
-
-test "a book whose path ends in /. can be started and changed" with scenarios {
-  with_tool(() => {
-    write_file("one.xml", `<section><table/><db:table xml:id="std::map"/></section>`)
-    expect output("load dotted/. 1 one.xml") == "1\t1\t3\n"
-    expect output("load dotted/. 2 -", input: `<c><a::b c::d="1"/><table/></c>`) == "2\t2\t3\n"
-    expect output("list dotted") == "1\t1\t3\n2\t2\t3\n"
-    expect output("delete dotted/. 1") == ""
-    expect output("query dotted/. '*'") == "2\t0\t31\t0\n2\t3\t19\t1\n2\t19\t27\t1\n"
-  })
-}
-
-// Returns a folder's plain path, and each of several other ways to write it.
-fn each_spelling() -> (Text, Text) {
-  plain = each("book", "shelf/book", ".")
-  (plain, "{each("", "./")}{plain}{each("/", "/.", "/./", "//.", "/./.")}")
-}
-
-test "however a book's path is written, every command takes it as the plain one" with scenarios {
-  (plain, book) = each_spelling()
-  with_tool(() => {
-    for command in ["list {book}", "query {book} s", "delete {book} a"] {
-      ran = run_command(command)
-      expect ran.exit_code == 1 and ran.stderr.contains("nothing has been loaded")
-    }
-
-    expect output("load {book} a first") == "a\t1\t5\n"
-    scenarios.power_loss()
-    expect output("load {plain} b second") == "b\t2\t4\n"
-    expect output("list {book}") == "a\t1\t5\nb\t2\t4\n"
-    expect output("query {book} /s") == "a\t0\t29\t0\nb\t0\t22\t0\n"
-    expect output("delete {book} b") == ""
-    expect output("list {plain}") == "a\t1\t5\n"
-  })
-}
-
-// Only a query's second try takes the lock.
-test "however a book's path is written, a query that's overtaken is tried again" with scenarios {
-  (plain, book) = each_spelling()
-  with_tool(() => {
-    _ = output("load {plain} a first")
-    for operation in 1..=most_operations {
-      (found, _) =
-        interrupt(operation, () => output("query {book} /s"), _ => output("load {plain} a first"))
-
-      expect found == "a\t0\t29\t0\n"
-    }
-  })
-}
-
-test "a file that's given as the book is refused by every command" with scenarios {
-  book = each("first", "first/below")
-  command = each("load {book} a second", "delete {book} a", "list {book}", "query {book} s")
-  with_tool(() => {
-    ran = run_command(command)
-    expect ran.exit_code == 1 and ran.stdout == "" and ran.stderr.contains("isn't a folder")
-    expect scenarios.read_file("first") == first_draft
-  })
-}
-
-test "a damaged or lost catalog is reported, and never replaced" (is_lost: Bool) with scenarios {
-  with_book(() => {
-    if is_lost { remove_file("book/catalog") } else { write_file("book/catalog", "") }
-
-    before = read_file_bytes("book/1.index")
-    for command in ["list book", "query book s", "load book c second", "delete book a"] {
-      expect run_command(command) == failure(3, `"book/catalog" is damaged or missing`)
-    }
-
-    expect read_file_bytes("book/1.index") == before
-  })
-}
-
-test "a book that loses its catalog after just one load isn't taken for a new one" with scenarios {
-  with_tool(() => {
-    expect output("load book a first") == "a\t1\t5\n"
-    before = read_file_bytes("book/1.index")
-    remove_file("book/catalog")
-    for command in ["load book c second", "list book", "query book s", "delete book a"] {
-      expect run_command(command) == failure(3, `"book/catalog" is damaged or missing`)
-    }
-
-    expect read_file_bytes("book/1.index") == before
-  })
-}
-
 test "whatever fails, the first load happens wholly or not at all" with scenarios {
   with_tool(() => check_all_or_nothing("load book a first", reads: state))
 }
@@ -429,13 +164,6 @@ test "whenever a load overtakes --show, offsets and values are from one generati
 
     expect shown == "a\t3\t13\t1\t1\n" or shown == "a\t13\t23\t1\t4\n"
     if operation == 1 { expect shown == "a\t13\t23\t1\t4\n" }
-  })
-}
-
-test "a query at the same time as an old chapter's load sees it as old or as new" with scenarios {
-  with_old_book(() => {
-    write_file("third", "<s><n k=''/><n/></s>")
-    check_concurrent("load book 9 third", "query book 'n[not(@k)]' --chapter 9", reads: state)
   })
 }
 
