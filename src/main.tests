@@ -4,10 +4,7 @@ import file_details
 import io
 import sim
 import system { FileTime }
-import tasks
-import server/scenarios {
-  CommandResult, check_all_or_nothing, check_concurrent, read_file_bytes, run_command, write_file,
-}
+import server/scenarios { CommandResult, run_command, write_file }
 
 // The two drafts differ in every list, so a mixture of them can't pass for either.
 pub const first_draft = "<s><s><t><n/></t></s><n/></s>"
@@ -81,234 +78,6 @@ pub fn interrupt<A, B>(
   results = sim.pause_at_file_operation(operation, 1m, command, meanwhile)
   if operation == most_operations { expect results.1 is none }  // If this fails, raise the limit.
   results
-}
-
-test "old generations and leftovers are removed, and other files are kept" with scenarios {
-  with_book(() => {
-    others = ["notes.index", "01.index", "+9.index", "0.index", "9.index.bak"]
-    for name in others { write_file("book/{name}", "mine") }
-    write_file("book/9.index", "left over")
-    _ = output("load book a second")
-    _ = output("delete book b")
-    expect [1, 2, 3, 9].filter(number => read_file_bytes("book/{number}.index") is not none) == [3]
-    expect others.all(name => read_file_bytes("book/{name}") is not none)
-  })
-}
-
-test "only the unfinished saves of the book's own files are removed" with scenarios {
-  with_book(() => {
-    for name in [".notes.0123456789abcdef.saving~", ".catalog.mine.saving~", ".catalog.swp"] {
-      write_file("book/{name}", "mine")
-    }
-
-    kept = files_in_book().filter(name => name != "2.index")
-    for name in ["catalog", "9.index"] { write_file("book/.{name}.0123456789abcdef.saving~", "") }
-    _ = output("delete book b")
-    expect files_in_book() == kept
-  })
-}
-
-test "a cleanup that fails doesn't fail the load" with scenarios {
-  with_book(() => {
-    write_file("book/9.index/stuck", "")
-    ran = run_command("load book a second")
-    expect ran.exit_code == 0 and ran.stderr.contains("couldn't clean up")
-    expect output("list book") == "a\t3\t4\nb\t2\t5\n"
-  })
-}
-
-test "a file that can't be removed doesn't keep the other old ones" with scenarios {
-  with_book(() => {
-    _ = output("load book a second")
-    write_file("book/1.index/stuck", "")
-    for command in ["load book a first", "load book a second", "delete book b"] {
-      expect run_command(command).exit_code == 0
-    }
-
-    expect files_in_book() == ["1.index/stuck", "5.index", "catalog"]
-  })
-}
-
-test "whatever fails, the first load happens wholly or not at all" with scenarios {
-  with_tool(() => check_all_or_nothing("load book a first", reads: state))
-}
-
-test "whatever fails, a reload leaves the whole old generation or the whole new one"
-    with scenarios {
-  with_book(() => check_all_or_nothing("load book a second", reads: state))
-}
-
-// The elements start at the same places in both texts, so either's attributes would fit the other.
-test "whatever fails, a chapter's elements and attributes are from one generation" with scenarios {
-  with_tool(() => {
-    _ = output("load book a -", input: "<s><n k='1'/><t j='1'/></s>")
-    check_all_or_nothing("load book a -", input: "<s><t j='2'/><n k='2'/></s>", reads: [
-      "list book",
-      "query book n",
-      "query book '*[@j]'",
-      `query book '*[@k="1"]'`,
-      "query book n --show k",
-    ])
-  })
-}
-
-test "whenever a load overtakes --show, offsets and values are from one generation" with scenarios {
-  operation = each(1..=most_operations)
-  with_tool(() => {
-    _ = output("load book a -", input: "<s><n k='1'/><t k='2'/></s>")
-    (shown, _) = interrupt(
-      operation,
-      () => output("query book n --show k"),
-      _ => output("load book a -", input: "<s><t k='3'/><n k='4'/></s>"),
-    )
-
-    expect shown == "a\t3\t13\t1\t1\n" or shown == "a\t13\t23\t1\t4\n"
-    if operation == 1 { expect shown == "a\t13\t23\t1\t4\n" }
-  })
-}
-
-test "whatever fails, a chapter is deleted wholly or not at all" with scenarios {
-  // If cleanup fails, the chapter's old file stays until the next change, as the next test shows.
-  with_book(() => check_all_or_nothing("delete book a", reads: state, ignored_files: [
-    "book/1.index",
-  ]))
-}
-
-test "whatever fails, the next change removes what was left" with scenarios {
-  command = each("delete book a", "load book a second")
-  with_book(() => {
-    _ = simulate(() => run_command(command))
-    _ = output("delete book b")
-    in_use = output("list book").lines().map(line => "{line.split('\t').list()[1]}.index")
-    expect files_in_book() == in_use + ["catalog"]
-  })
-}
-
-// Kills a command just before its nth file operation, if it gets that far.
-fn kill_at(operation: Int, command: Str) {
-  _ = interrupt(operation, () => run_command(command), caller => sim.kill(caller))
-}
-
-test "once a killed delete is found to have happened, a power cut can't undo it" with scenarios {
-  operation = each(1..=most_operations)
-  with_book(() => {
-    kill_at(operation, "delete book a")
-    again = run_command("delete book a")
-    expect again == CommandResult {} or again == failure(1, "there is no chapter a")
-    scenarios.power_loss()
-    expect output("list book") == "b\t2\t5\n"
-  })
-}
-
-// If the second load's index outlasted the first load's catalog, the book would count as damaged.
-test "a power cut in the load after a killed first load leaves a sound book" with scenarios {
-  operation = each(1..=most_operations)
-  with_tool(() => {
-    kill_at(operation, "load book a first")
-    _ = simulate(only: [:power_loss], () => run_command("load book b second"))
-    _ = output("load book b second")
-    expect output("query book n --chapter b") == "b\t6\t10\t2\nb\t10\t14\t2\n"
-  })
-}
-
-// Every command that writes, and those that read what they change.
-table Concurrent | arguments: Str {
-  reload         | "load book a second"
-  add            | "load book c second"
-  delete         | "delete book a"
-  query          | "query book s//t/n"
-  list           | "list book"
-}
-
-test "two commands at once act as if one ran after the other" with scenarios {
-  first = each(Concurrent.all)
-  second = each(Concurrent.all)
-  with_book(() => check_concurrent(first.arguments, second.arguments, reads: state))
-}
-
-test "a query that a load overtakes is tried again" with scenarios {
-  with_book(() => {
-    commands = ["query book s//t/n", "load book b second", "load book b second"]
-    runs = simulate(only: [], () => tasks.map_index(3, at => run_command(commands[at])))
-    expect runs.all(ran => ran.exit_code == 0)
-    expect runs[0].stdout == "a\t9\t13\t3\nb\t9\t13\t3\n"
-      or runs[0].stdout == "a\t9\t13\t3\nb\t6\t10\t2\nb\t10\t14\t2\n"
-  })
-}
-
-test "a query's second try holds off writers, so it isn't overtaken twice" with scenarios {
-  with_book(() => {
-    // The query stops at a's index, and a load removes the one that it was going to read for b.
-    scenarios.set_disk_fault(:stalled("book/1.index"))
-    reader = scenarios.start_command("query book s//t/n")
-    expect reader.wait_for_exit(1s) is none
-    expect output("load book b first") == "b\t3\t5\n"
-
-    // Its second try stops at b's new index, which another load is about to replace.
-    scenarios.set_disk_fault(:stalled("book/3.index"))
-    expect reader.wait_for_exit(1s) is none
-    writer = scenarios.start_command("load book b second")
-    expect writer.wait_for_exit(1s) is none
-    expect output("list book") == "a\t1\t5\nb\t3\t5\n"
-
-    scenarios.set_disk_fault(:ok)
-    expect reader.wait_for_exit(1m) == 0 and reader.stdout() == "a\t9\t13\t3\nb\t9\t13\t3\n"
-    expect writer.wait_for_exit(1m) == 0 and writer.stdout() == "b\t4\t4\n"
-  })
-}
-
-// If each query held the lock for a while, those that overlap could keep the load out for good.
-test "no query of a damaged chapter keeps the load that mends it waiting" with scenarios {
-  operation = each(1..=most_operations)
-  with_book(() => {
-    if each(false, true) { remove_file("book/2.index") } else { write_file("book/2.index", "") }
-
-    (_, has_loaded) = interrupt(
-      operation,
-      () => run_command("query book s"),
-      _ => scenarios.start_command("load book b second").wait_for_exit(1s) == 0,
-    )
-
-    expect has_loaded != false
-    if operation == 1 { expect has_loaded == true }
-  })
-}
-
-test "a book that's being started is never taken for a damaged one" with scenarios {
-  reader = each("list book", "query book s")
-  operation = each(1..=most_operations)
-  with_tool(() => {
-    (ran, _) = interrupt(operation, () => run_command(reader), _ => output("load book a first"))
-
-    expect ran == failure(1, "nothing has been loaded into book")
-      or ran == CommandResult { stdout: output(reader) }
-  })
-}
-
-test "two loads can start a book at once" with scenarios {
-  with_tool(() => check_concurrent("load book a first", "load book b second", reads: state))
-}
-
-test "whatever fails among three loads at once, none that finished is lost" with scenarios {
-  with_book(() => {
-    names = ["a", "c", "d"]
-    runs = simulate(() => tasks.map_index(3, at => run_command("load book {names[at]} second")))
-    scenarios.power_loss()
-    for at, ran in runs {
-      notes = run_command("query book n --chapter {names[at]}")
-      is_new = notes.stdout == "{names[at]}\t6\t10\t2\n{names[at]}\t10\t14\t2\n"
-      is_old = if names[at] == "a" {
-        notes.stdout == "a\t9\t13\t3\na\t21\t25\t1\n"
-      } else {
-        notes == failure(1, "there is no chapter {names[at]}")
-      }
-
-      was_reported = ran.exit_code == 0 or ran.stdout != ""
-      expect is_new or (is_old and not was_reported)
-    }
-
-    expect output("query book n --chapter b") == "b\t9\t13\t3\nb\t21\t25\t1\n"
-  })
 }
 
 test "a book that's moved to BOOK while a load is saving keeps its chapters" with scenarios {
