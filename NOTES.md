@@ -54,7 +54,7 @@
   and a power cut may still bring the whole old one back.
 - If BOOK is a link that's switched just as a load or a delete opens it, the command may exit with 3,
   saying that access is denied. Neither book has changed.
-- A query that meets damage prints no matches. Loading or deleting that chapter mends the book.
+- If a chapter's index is damaged or lost, loading or deleting that chapter mends the book.
 - If the catalog is damaged or lost, every command refuses, and the chapters have to be loaded into a
   new folder.
 - If `catalog` has been made a symbolic link, a load or a delete exits with 3, and changes nothing.
